@@ -1,0 +1,6 @@
+import ./clay { Clay }
+
+fn main() -> u8 {
+  Console.print(Clay.new().sketch())
+  0
+}

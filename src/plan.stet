@@ -1,0 +1,87 @@
+// The house as it was built, and the space above the truck that its clay can move in.
+
+// x grows toward the front of the truck, and y grows upward from the flatbed.
+pub data Spot { x: Int, y: Int }
+
+pub fn Spot.moved(self, right: Int, up: Int) -> Spot { Spot { x: @x + right, y: @y + up } }
+
+pub fn Spot.neighbors(self) -> [Spot; 4] {
+  [@moved(0, -1), @moved(-1, 0), @moved(1, 0), @moved(0, 1)]
+}
+
+// What a lump of clay was when the house was built. It keeps that color wherever it goes.
+pub table Part | letter: u8 {
+  wall         | '#'
+  roof         | '^'
+  chimney      | 'H'
+  pane         | '+'
+  parlor       | '%'
+  lamplight    | 'o'
+  door         | 'D'
+  knob         | '*'
+  porch        | '='
+}
+
+pub fn Part.is_door(self) -> Bool { self is :door | :knob }
+
+// The gap in the ground floor is the bed.
+const drawing = `
+  ..........^^....HH........
+  ........^^^^^^..HH........
+  .......^^^^^^^^.HH........
+  .....^^^^^^^^^^^^H........
+  ...^^^^^^^^^^^^^^^^.......
+  .^^^^^^^^^^^^^^^^^^^^.....
+  ^^^^^^^^^^^^^^^^^^^^^^....
+  .####################.....
+  .###++####++####++###.....
+  .###++####++####++###.....
+  .####################====.
+  .%%%%%%#########DDDD#=====
+  .%oooo%#.......#DDDD#...=.
+  .%oooo%#.......#DDDD#...=.
+  .%oooo%#.......#DD*D#...=.
+  .%oooo%#.......#DDDD#=====
+  .%%%%%%#########DDDD#=.=.=
+  .%%%%%%#########DDDD#=====
+  `
+
+pub const width = 64
+pub const height = 28
+pub const area = width * height
+pub const house_back = 16
+pub const house_width = 26
+pub const cab_back = 43
+pub const cab_front = 57
+pub const cab_height = 8
+
+// The corner of the bed that's lowest and furthest back.
+pub const bed = Spot { x: 24, y: 2 }
+
+pub fn Spot.is_on_stage(self) -> Bool { 0 <= @x < width and 0 <= @y < height }
+pub fn Spot.is_in_bed(self) -> Bool { 24 <= @x <= 30 and 2 <= @y <= 5 }
+
+// The bed, and the floor, walls and ceiling around it.
+pub fn Spot.is_in_bedroom(self) -> Bool { 23 <= @x <= 31 and 0 <= @y <= 6 }
+pub fn Spot.is_in_cab(self) -> Bool { cab_back <= @x < cab_front and @y < cab_height }
+
+// Whether clay may move into or out of this spot.
+pub fn Spot.is_soft(self) -> Bool { @is_on_stage() and not @is_in_bedroom() and not @is_in_cab() }
+
+pub fn Spot.index(self) -> Int {
+  require @is_on_stage()
+
+  @y * width + @x
+}
+
+pub fn spot_at(index: Int) -> Spot { Spot { x: index % width, y: index / width } }
+
+fn drawn_at(spot: Spot) -> Part? {
+  rows = drawing.lines()
+  row = try rows.get(rows.size - 1 - spot.y)
+  letter = try row.get(spot.x - house_back)
+  Part.all.first_where(part => part.letter == letter)
+}
+
+// What was at each spot, by its index, before the trip.
+pub const as_built: List<Part?> = List.filled_by(area, index => drawn_at(spot_at(index)))
