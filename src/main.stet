@@ -1,6 +1,7 @@
-import ./clay { Clay }
+import ./trip { Trip }
 
 fn main() -> u8 {
-  Console.print(Clay.new().sketch())
+  var journey = Trip.new(0)
+  for frame in journey.set_off() { Console.print(frame.text(:colored)) }
   0
 }

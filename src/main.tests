@@ -1,8 +1,8 @@
 // These tests run the real main on a simulated machine.
 import server/scenarios { run_command }
 
-test "it prints the house" with scenarios {
+test "the truck sets off" with scenarios {
   scenarios.run(main, autostart: false, () => {
-    expect run_command("").stdout.contains("%oooo%#       #DD*D#")
+    expect run_command("").stdout.contains("The truck sets off.")
   })
 }

@@ -3,4 +3,4 @@
 set -eu
 
 "$PROGRAM" > out
-grep -qF 'DD*D' out
+grep -qF 'The truck sets off.' out

@@ -1,0 +1,80 @@
+// How the clay and its sleeper look.
+import ./canvas { Canvas, Color, rgb }
+import ./clay { Clay, Lump }
+import ./paints { Shot, stamp, thumbprint }
+import ./plan { Part, Spot }
+
+table hex_of(part: Part) -> Int {
+  :wall      => 0x98d8c8
+  :roof      => 0xd84c38
+  :chimney   => 0x8c4038
+  :pane      => 0x40688c
+  :parlor    => 0xf088b4
+  :lamplight => 0xfff0d8
+  :door      => 0x2c48b8
+  :knob      => 0xffc850
+  :porch     => 0xf4ecf4
+}
+
+// `bevel` lightens or darkens the lump, as the light catches an edge.
+pub fn draw_lump(edit picture: Canvas, shot: Shot, x: Int, y: Int, lump: Lump, bevel: F64 = 0.0) {
+  own = rgb(hex_of(lump.part))
+
+  // The door only takes a light stain, so that it can still be found.
+  stain = if not lump.is_streaked { 0.0 } else if lump.part.is_door() { 0.3 } else { 0.92 }
+  color = own.toward(rgb(0xffd820), stain).shaded(if lump.is_dented { bevel - 0.24 } else { bevel })
+  plain: u8 = if lump.part.is_door() {
+    lump.part.letter
+  } else if lump.is_streaked {
+    '"'
+  } else if lump.is_dented {
+    ';'
+  } else {
+    lump.part.letter
+  }
+
+  picture.paint(x, y, shot.lit(color, x, y), plain)
+}
+
+// Draws the clay with its spot (0, 0) at (`right`, `up`). Its top leans by up to `sway` pixels,
+// which only moves whole rows above the bedroom, so that a wobble never hides a lump.
+pub fn draw_house(edit picture: Canvas, shot: Shot, clay: Clay, right: Int, up: Int, sway: F64) {
+  for spot in clay.spots() {
+    lump = clay.at(spot) else panic("spots() lists only lumps")
+    lean = (sway * F64(max(spot.y - 7, 0)) / 10.0).round().to_int_clamped(-3, 3)
+    bevel = if clay.at(spot.moved(0, 1)) is none {
+      0.16
+    } else if clay.at(spot.moved(0, -1)) is none or clay.at(spot.moved(-1, 0)) is none {
+      -0.1
+    } else {
+      0.0
+    }
+
+    draw_lump(edit picture, shot, right + spot.x + lean, up + spot.y, lump, bevel)
+  }
+
+  nudge = shot.boil(0, 60).to_int_clamped(-1, 1)
+  thumbprint(edit picture, right + 22 + nudge, up + 12, 0.3)
+  picture.press(right + 29 - nudge, up + 8, "(@))", 0.22)
+  picture.press(right + 24 + nudge, up, "((@)", 0.22)
+}
+
+const breathing: List<Text> = [
+  "rrfffnn\nwrfffnn\nwwbbbbb\nbbbbbbb", "rrfffnn\nwrfffbn\nwwbbbbb\nbbbbbbb",
+]
+
+pub const sleeping_face = "-.-"
+
+// `right` and `up` are as for the house. `up` is even, so that the face fills its characters.
+pub fn draw_sleeper(edit picture: Canvas, shot: Shot, right: Int, up: Int) {
+  require up % 2 == 0
+
+  x = right + plan.bed.x
+  y = up + plan.bed.y
+  stamp(edit picture, shot, x, y, breathing[shot.number % 2])
+  picture.write(x + 2, y + 2, sleeping_face, rgb(0x50283c))
+  picture.write(x + 6, y + 2, "z", rgb(0xffffff))
+  for puff in 0..shot.number % 3 {
+    picture.write(x + 7 + puff, y + 4 + 2 * puff, if puff == 0 { "z" } else { "Z" }, rgb(0x302050))
+  }
+}
