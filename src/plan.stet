@@ -5,6 +5,8 @@ pub data Spot { x: Int, y: Int }
 
 pub fn Spot.moved(self, right: Int, up: Int) -> Spot { Spot { x: @x + right, y: @y + up } }
 
+pub fn Spot.distance(self, other: Spot) -> F64 { F64(@x - other.x).hypot(F64(@y - other.y)) }
+
 pub fn Spot.neighbors(self) -> [Spot; 4] {
   [@moved(0, -1), @moved(-1, 0), @moved(1, 0), @moved(0, 1)]
 }
@@ -58,12 +60,19 @@ pub const cab_height = 8
 // The corner of the bed that's lowest and furthest back.
 pub const bed = Spot { x: 24, y: 2 }
 
+// A lump of the bedroom's floor, which never moves. The house is whatever is joined to it.
+pub const footing = Spot { x: 27, y: 0 }
+
 pub fn Spot.is_on_stage(self) -> Bool { 0 <= @x < width and 0 <= @y < height }
 pub fn Spot.is_in_bed(self) -> Bool { 24 <= @x <= 30 and 2 <= @y <= 5 }
 
 // The bed, and the floor, walls and ceiling around it.
 pub fn Spot.is_in_bedroom(self) -> Bool { 23 <= @x <= 31 and 0 <= @y <= 6 }
-pub fn Spot.is_in_cab(self) -> Bool { cab_back <= @x < cab_front and @y < cab_height }
+
+// The last test is the slope of the windshield.
+pub fn Spot.is_in_cab(self) -> Bool {
+  cab_back <= @x < cab_front and @y < cab_height and @x + @y < cab_front + 2
+}
 
 // Whether clay may move into or out of this spot.
 pub fn Spot.is_soft(self) -> Bool { @is_on_stage() and not @is_in_bedroom() and not @is_in_cab() }
@@ -75,6 +84,8 @@ pub fn Spot.index(self) -> Int {
 }
 
 pub fn spot_at(index: Int) -> Spot { Spot { x: index % width, y: index / width } }
+
+pub const stage: List<Spot> = List.filled_by(area, index => spot_at(index))
 
 fn drawn_at(spot: Spot) -> Part? {
   rows = drawing.lines()

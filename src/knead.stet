@@ -1,0 +1,144 @@
+// The ways that clay can be worked. Hazards are made of these, and none touches the bedroom.
+import ./clay { Clay }
+import ./plan { Spot, area, spot_at }
+
+// The lumps that can be moved and that pass the test.
+pub fn pick(clay: Clay, test: fn(Spot) -> Bool) -> List<Spot> {
+  clay.spots().filter(spot => spot.is_soft() and test(spot))
+}
+
+pub fn is_door(clay: Clay, spot: Spot) -> Bool {
+  clay.at(spot) is some(lump) and lump.part.is_door()
+}
+
+// Moves each lump in `from` to the matching spot in `to`, which is empty or is itself in `from`.
+fn carry(edit clay: Clay, from: [Spot], to: [Spot]) {
+  var now = copy from
+  for lump, goal in to {
+    if now.find(goal) is some(in_the_way) { now[in_the_way] = now[lump] }
+    clay.swap(now[lump], goal)
+    now[lump] = goal
+  }
+}
+
+// Reorders `to` so that lumps that were neighbors stay neighbors, and colors smear and don't mix.
+// Each exchange lowers the total squared distance that the lumps travel, so this ends.
+fn untangle(from: [Spot], edit to: [Spot]) {
+  loop {
+    var is_tangled = false
+    for a in 0..from.size {
+      for b in 0..a {
+        agreement = (from[a].x - from[b].x) * (to[a].x - to[b].x)
+          + (from[a].y - from[b].y) * (to[a].y - to[b].y)
+        if agreement < 0 {
+          to.swap(a, b)
+          is_tangled = true
+        }
+      }
+    }
+
+    if not is_tangled { return }
+  }
+}
+
+// Presses these lumps into a new shape. `mold` is lowest where the clay most wants to be. The shape
+// grows outward from the rest of the house, so it's always stuck to it.
+pub fn pour(edit clay: Clay, lumps: [Spot], mold: fn(Spot) -> F64) {
+  moving = Set.of(lumps)
+  var shape = List<Spot>(), seen = Set.of([plan.footing]), edge = Heap<(F64, Spot)>()
+  edge.push((0.0, plan.footing), (a, b) => a.0 < b.0)
+  while shape.size < lumps.size {
+    (_, spot) = edge.pop((a, b) => a.0 < b.0) else panic("the stage has room for all of the clay")
+    if clay.at(spot) is none or moving.has(spot) { shape.push(spot) }
+    for next in spot.neighbors() {
+      stays = clay.at(next) is not none and not moving.has(next)
+      if seen.has(next) or not (stays or next.is_soft()) { continue }
+      seen.add(next)
+      edge.push((if stays { -F64.infinity() } else { mold(next) }, next), (a, b) => a.0 < b.0)
+    }
+  }
+
+  from = lumps.sorted_by(spot => (spot.x, spot.y))
+  shape.sort_by(spot => (spot.x, spot.y))
+  untangle(from, edit shape)
+  carry(edit clay, from, shape)
+}
+
+// Sends each of these lumps to its own goal, or to the nearest free spot if that's taken. What's
+// pushed off the stage comes off.
+pub fn shove(edit clay: Clay, lumps: [Spot], goal: fn(Spot) -> Spot) {
+  for spot in lumps {
+    if not goal(spot).is_on_stage() { clay.shed(spot) }
+  }
+
+  moving = lumps.filter(spot => clay.at(spot) is not none)
+  var free = List.filled_by(area, index => spot_at(index).is_soft() and clay.cells[index] is none)
+  for spot in moving { free[spot.index()] = true }
+
+  var from = List<Spot>(), to = List<Spot>(), crowded = List<Spot>()
+  for spot in moving {
+    wanted = goal(spot)
+    if wanted.is_on_stage() and free[wanted.index()] {
+      free[wanted.index()] = false
+      from.push(spot)
+      to.push(wanted)
+    } else {
+      crowded.push(spot)
+    }
+  }
+
+  for spot in crowded {
+    wanted = goal(spot)
+    nearest = plan.stage
+        .filter(place => free[place.index()])
+        .min_by(place => place.distance(wanted))
+      else panic("the stage has room for all of the clay")
+    free[nearest.index()] = false
+    from.push(spot)
+    to.push(nearest)
+  }
+
+  carry(edit clay, from, to)
+}
+
+// Knocks off the lumps that are nearest to a spot.
+pub fn crumble(edit clay: Clay, near: Spot, count: Size) {
+  lumps = pick(clay, spot => not is_door(clay, spot)).sorted_by(spot => spot.distance(near))
+  for spot in lumps.first_items(count) { clay.shed(spot) }
+}
+
+// All of the lumps that are joined to this one, side to side.
+fn piece_at(clay: Clay, start: Spot) -> Set<Spot> {
+  var piece = Set.of([start]), waiting: List<Spot> = [start]
+  while waiting.pop() is some(spot) {
+    for next in spot.neighbors() {
+      if clay.at(next) is not none and not piece.has(next) {
+        piece.add(next)
+        waiting.push(next)
+      }
+    }
+  }
+
+  piece
+}
+
+const largest_crumb = 8
+
+// Leaves the house in one piece. Loose crumbs fall off, and anything larger hangs on by a string.
+pub fn settle(edit clay: Clay) {
+  loop {
+    house = piece_at(clay, plan.footing)
+    loose = clay.spots().first_where(spot => not house.has(spot)) else return
+    piece = piece_at(clay, loose).keys()
+    if piece.size <= largest_crumb and not piece.any(spot => is_door(clay, spot)) {
+      for spot in piece { clay.shed(spot) }
+    } else {
+      pour(edit clay, piece, spot => distance_to(piece, spot))
+    }
+  }
+}
+
+fn distance_to(piece: [Spot], spot: Spot) -> F64 {
+  piece.map(lump => lump.distance(spot)).min_by(distance => distance)
+    else panic("a piece has lumps")
+}
