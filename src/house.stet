@@ -78,3 +78,19 @@ pub fn draw_sleeper(edit picture: Canvas, shot: Shot, right: Int, up: Int) {
     picture.write(x + 7 + puff, y + 4 + 2 * puff, if puff == 0 { "z" } else { "Z" }, rgb(0x302050))
   }
 }
+
+// Draws lumps as a mound that's centered on `middle` and is at most `tall` pixels high.
+pub fn draw_heap(edit picture: Canvas, shot: Shot, lumps: [Lump], middle: Int, tall: Int) {
+  var drawn = 0, reach = 0
+  while drawn < lumps.size {
+    for y in 0..min(reach + 1, tall) {
+      for x in [middle - (reach - y) - 1, middle + (reach - y)] {
+        lump = lumps.get(drawn) else return
+        draw_lump(edit picture, shot, x, y, lump)
+        drawn += 1
+      }
+    }
+
+    reach += 1
+  }
+}

@@ -11,6 +11,23 @@ pub fn is_door(clay: Clay, spot: Spot) -> Bool {
   clay.at(spot) is some(lump) and lump.part.is_door()
 }
 
+// The highest lump, which may be the bedroom's ceiling.
+pub fn summit(clay: Clay) -> Spot {
+  clay.spots().last() else panic("the bedroom is always there")
+}
+
+// What these lumps mostly used to be, for a caption. There's so much wall that it counts for less.
+pub fn noun_for(clay: Clay, lumps: [Spot]) -> Text {
+  var votes = Map.of_pairs([("wall", 0)])
+  for spot in lumps {
+    if clay.at(spot) is some(lump) {
+      votes.get_or_insert(lump.part.noun, 0) += if lump.part.noun == "wall" { 1 } else { 3 }
+    }
+  }
+
+  votes.entry_list().max_by(entry => entry.value)?.key else panic("there's always an entry")
+}
+
 // Moves each lump in `from` to the matching spot in `to`, which is empty or is itself in `from`.
 fn carry(edit clay: Clay, from: [Spot], to: [Spot]) {
   var now = copy from
@@ -105,6 +122,34 @@ pub fn shove(edit clay: Clay, lumps: [Spot], goal: fn(Spot) -> Spot) {
 pub fn crumble(edit clay: Clay, near: Spot, count: Size) {
   lumps = pick(clay, spot => not is_door(clay, spot)).sorted_by(spot => spot.distance(near))
   for spot in lumps.first_items(count) { clay.shed(spot) }
+}
+
+pub fn bruise(edit clay: Clay, test: fn(Spot) -> Bool) {
+  for spot in clay.spots() {
+    if test(spot) { clay.dent(spot) }
+  }
+}
+
+// A mold in the shape of a brush stroke, through points that are each an x, a y and a thickness.
+pub fn stroke(points: [(Int, Int, F64)], spot: Spot) -> F64 {
+  var nearest = F64.infinity()
+  for at in 1..points.size {
+    (x, y, thickness) = points[at - 1]
+    (next_x, next_y, next_thickness) = points[at]
+    for step in 0..=12 {
+      along = F64(step) / 12.0
+      across = F64(spot.x - x) - F64(next_x - x) * along
+      up = F64(spot.y - y) - F64(next_y - y) * along
+      nearest = min(nearest, across.hypot(up) / (thickness + (next_thickness - thickness) * along))
+    }
+  }
+
+  nearest
+}
+
+// A mold in the shape of an ellipse with these radii.
+pub fn blob(center: Spot, wide: F64, tall: F64, spot: Spot) -> F64 {
+  (F64(spot.x - center.x) / wide).hypot(F64(spot.y - center.y) / tall)
 }
 
 // All of the lumps that are joined to this one, side to side.

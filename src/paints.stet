@@ -15,6 +15,8 @@ pub table Paint | key: u8 | hex: Int | plain: u8 {
   tire          | 'k'     | 0x282030 | 'O'
   steel         | 's'     | 0x9a98ac | '-'
   wood          | 'd'     | 0x84522f | '='
+  brick         | 'B'     | 0xb0704c | 'B'
+  shadow        | 'S'     | 0x6c4444 | '|'
 }
 
 // What differs from one frame to the next, apart from the action.
@@ -72,4 +74,20 @@ pub fn thumbprint(edit picture: Canvas, x: Int, y: Int, depth: F64) {
   picture.press(x, y + 2, " .--. ", depth)
   picture.press(x, y, "(((@))", depth)
   picture.press(x, y - 2, " '--' ", depth)
+}
+
+// Something that's on screen for a scene. Its position is that of its bottom left corner.
+pub type Prop = sprite(Int, Int, Text) | block(Int, Int, (Int, Int), Paint) | sign(Int, Int, Text)
+
+pub fn draw_props(edit picture: Canvas, shot: Shot, props: [Prop]) {
+  for prop in props {
+    match prop {
+      :sprite(x, y, sprite) => stamp(edit picture, shot, x, y, sprite)
+      :block(x, y, size, paint) => slab(edit picture, shot, x, y, size, paint)
+      :sign(x, y, words) => {
+        slab(edit picture, shot, x, y - y % 2, (words.size, 2), :white)
+        picture.write(x, y, words, rgb(0x8c1c2c))
+      }
+    }
+  }
 }

@@ -12,16 +12,16 @@ pub fn Spot.neighbors(self) -> [Spot; 4] {
 }
 
 // What a lump of clay was when the house was built. It keeps that color wherever it goes.
-pub table Part | letter: u8 {
-  wall         | '#'
-  roof         | '^'
-  chimney      | 'H'
-  pane         | '+'
-  parlor       | '%'
-  lamplight    | 'o'
-  door         | 'D'
-  knob         | '*'
-  porch        | '='
+pub table Part | letter: u8 | noun: Str {
+  wall         | '#'        | "wall"
+  roof         | '^'        | "roof"
+  chimney      | 'H'        | "chimney"
+  pane         | '+'        | "wall"
+  parlor       | '%'        | "parlor"
+  lamplight    | 'o'        | "parlor"
+  door         | 'D'        | "door"
+  knob         | '*'        | "door"
+  porch        | '='        | "porch"
 }
 
 pub fn Part.is_door(self) -> Bool { self is :door | :knob }

@@ -1,0 +1,83 @@
+// A low bridge scrapes off whatever is on top, which springs back as a quiff.
+import ../knead { blob, bruise, crumble, noun_for, pick, pour, stroke, summit }
+import ../paints { Prop }
+import ../plan { Spot }
+import ../scene { Beat, Scene }
+import ../scenery { deck_level, road_level }
+
+const span = `
+  w..w..w..w..w
+  wwwwwwwwwwwww
+  BBBSBBBSBBBSB
+  BSBBBSBBBSBBB
+  BBBBBBBBBBBBB
+  BBBBBBBBBBBBB
+  yykkyykkyykky
+  `
+
+// The bridge is seen from its end, and `x` is the edge that the house hits.
+fn under(x: Int, clearance: Int, beat: Beat) -> Beat {
+  level = deck_level + clearance
+  pier: Prop = :block(x + 4, road_level + 4, (5, level - road_level - 4), :shadow)
+  Beat {
+    ..beat,
+    behind: [pier],
+    props: [:sprite(x, level, span), :sign(x + 4, level + 2, " LOW ")],
+  }
+}
+
+pub fn play(edit scene: Scene) {
+  // However flat the house has become, there's a bridge that's lower, so long as the cab fits.
+  clearance = (summit(scene.clay).y - 3).clamp(plan.cab_height, 11)
+  top = pick(scene.clay, spot => spot.y >= clearance)
+  scene.show(under(63, clearance, Beat {
+    caption: "A low bridge.\nThe driver ducks, which should do it.",
+    pause: 2600ms,
+    drive: 32,
+  }))
+
+  if top.is_empty() {
+    scene.show(under(21, clearance, Beat { pause: 1500ms, drive: 21 }))
+    scene.show(under(0, clearance, Beat {
+      caption: "It does. There's nothing left up there to hit.",
+      pause: 2500ms,
+    }))
+
+    return
+  }
+
+  victim = noun_for(scene.clay, top)
+  ploughed = top.filter(spot => spot.x >= 29)
+  pour(edit scene.clay, ploughed, spot => {
+    is_open = spot.x < 29 and spot.y >= clearance
+    blob(Spot { x: 28, y: clearance + 2 }, 1.0, 1.0, spot) + if is_open { 0.0 } else { 99.0 }
+  })
+
+  scene.show(under(29, clearance, Beat { caption: "Thup.", pause: 900ms, drive: 11 }))
+
+  smear = [(17, clearance + 1, 3.0), (10, clearance + 2, 2.6), (1, clearance + 2, 1.0)]
+  pour(edit scene.clay, pick(scene.clay, spot => spot.y >= clearance), spot => {
+    stroke(smear, spot) + if spot.x < 18 and spot.y >= clearance { 0.0 } else { 99.0 }
+  })
+
+  bruise(edit scene.clay, spot => spot.y == clearance - 1 and spot.x >= 18)
+  scene.show(under(18, clearance, Beat { caption: "Thuuuuuuuuuuuuuup.", pause: 1700ms, drive: 19 }))
+
+  crumble(edit scene.clay, Spot { x: 0, y: clearance + 2 }, top.size / 12)
+  quiff = [
+    (34, clearance, 0.8),
+    (26, clearance, 2.6),
+    (19, clearance + 2, 3.6),
+    (16, clearance + 5, 2.9),
+    (17, clearance + 8, 2.0),
+    (21, clearance + 9, 1.2),
+  ]
+  smeared = pick(scene.clay, spot => spot.y >= clearance)
+  pour(edit scene.clay, smeared, spot => stroke(quiff, spot))
+  scene.show(under(-3, clearance, Beat { caption: "Boing.", pause: 1300ms, sway: 1.5, drive: 8 }))
+  scene.show(under(-11, clearance, Beat {
+    caption: "The {victim} is now a quiff.\nInside, the owner dreams that he is at the barber's.",
+    pause: 3200ms,
+    drive: 9,
+  }))
+}
