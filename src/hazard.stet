@@ -1,13 +1,22 @@
 // Everything that can happen to a house on a highway.
 import ./hazards/bridge
+import ./hazards/toll
+import ./hazards/stop
+import ./hazards/hay
 import ./scene { Scene }
 
 pub table Hazard | title: Str {
   bridge         | "low bridge"
+  toll           | "toll booth"
+  stop           | "hard stop"
+  hay            | "hay cart"
 }
 
 pub fn Hazard.play(self, edit scene: Scene) {
   match self {
     :bridge => bridge.play(edit scene)
+    :toll => toll.play(edit scene)
+    :stop => stop.play(edit scene)
+    :hay => hay.play(edit scene)
   }
 }

@@ -16,3 +16,46 @@ test "a low bridge smears the roof into a quiff" {
   expect roof.any(spot => spot.x < plan.house_back and spot.y > 17)  // It sweeps back and up.
   expect roof.all(spot => spot.x < 28 or spot.y < 14)  // It's slicked down at the front.
 }
+
+test "a toll booth squeezes the parlor upstairs" {
+  clay = after([:toll])
+  expect clay.roadside.all(lump => lump.part.noun != "parlor")
+  expect (spots_of(clay, :parlor) + spots_of(clay, :lamplight)).all(spot => spot.y >= 7)
+}
+
+test "a second toll booth takes the door upstairs too" {
+  expect spots_of(after([:toll, :toll]), :door).all(spot => spot.y >= 7)
+}
+
+test "a hard stop stretches the porch over the whole cab" {
+  clay = after([:stop])
+  awning = clay.spots().filter(spot => spot.x >= plan.cab_back)
+  for x in plan.cab_back..plan.cab_front { expect awning.any(spot => spot.x == x) }
+
+  // It drags a little of the wall along.
+  expect awning.count(spot => clay.at(spot)?.part == :porch) * 4 > awning.size * 3
+}
+
+test "a hay cart leaves a yellow streak from end to end" {
+  clay = after([:hay])
+  for x in 17..37 {
+    expect clay.spots().any(spot => spot.x == x and clay.at(spot)?.is_streaked == true)
+  }
+}
+
+test "a streak goes wherever its clay is sent next" {
+  carried_up = after([:hay, :toll])
+  painted_on = after([:toll, :hay])
+  expect carried_up.spots().any(spot => spot.y > 12 and carried_up.at(spot)?.is_streaked == true)
+  expect spots_of(carried_up, :parlor).all(spot => carried_up.at(spot)?.is_streaked == false)
+  expect spots_of(painted_on, :parlor).any(spot => painted_on.at(spot)?.is_streaked == true)
+}
+
+test "any two hazards leave a different house if they come in the other order" {
+  first = each(Hazard.all)
+  for second in Hazard.all {
+    if Int(first) < Int(second) {
+      expect after([first, second]).sketch() != after([second, first]).sketch()
+    }
+  }
+}

@@ -1,4 +1,5 @@
 // The ways that clay can be worked. Hazards are made of these, and none touches the bedroom.
+import graph
 import ./clay { Clay }
 import ./plan { Spot, area, spot_at }
 
@@ -38,24 +39,13 @@ fn carry(edit clay: Clay, from: [Spot], to: [Spot]) {
   }
 }
 
-// Reorders `to` so that lumps that were neighbors stay neighbors, and colors smear and don't mix.
-// Each exchange lowers the total squared distance that the lumps travel, so this ends.
-fn untangle(from: [Spot], edit to: [Spot]) {
-  loop {
-    var is_tangled = false
-    for a in 0..from.size {
-      for b in 0..a {
-        agreement = (from[a].x - from[b].x) * (to[a].x - to[b].x)
-          + (from[a].y - from[b].y) * (to[a].y - to[b].y)
-        if agreement < 0 {
-          to.swap(a, b)
-          is_tangled = true
-        }
-      }
-    }
-
-    if not is_tangled { return }
-  }
+// Gives each lump its place in a shape. The total squared distance is the least that it can be,
+// which keeps neighbors together, so that colors smear and don't mix.
+fn places_in(shape: [Spot], lumps: [Spot]) -> List<Spot> {
+  costs =
+    lumps.flat_map(from => shape.map(to => u32((from.x - to.x).pow(2) + (from.y - to.y).pow(2))))
+  graph.min_cost_assignment(lumps.size, shape.size, costs)
+    .map(place => shape[place else panic("there are as many places as lumps")])
 }
 
 // Presses these lumps into a new shape. `mold` is lowest where the clay most wants to be. The shape
@@ -75,10 +65,7 @@ pub fn pour(edit clay: Clay, lumps: [Spot], mold: fn(Spot) -> F64) {
     }
   }
 
-  from = lumps.sorted_by(spot => (spot.x, spot.y))
-  shape.sort_by(spot => (spot.x, spot.y))
-  untangle(from, edit shape)
-  carry(edit clay, from, shape)
+  carry(edit clay, lumps, places_in(shape, lumps))
 }
 
 // Sends each of these lumps to its own goal, or to the nearest free spot if that's taken. What's

@@ -11,6 +11,7 @@ pub table Paint | key: u8 | hex: Int | plain: u8 {
   night         | 'n'     | 0x3a2c5a | ' '
   orange        | 'o'     | 0xf08428 | 'M'
   yellow        | 'y'     | 0xffd836 | '"'
+  straw         | 'Y'     | 0xe0a828 | '"'
   glass         | 'g'     | 0xbce4f0 | ' '
   tire          | 'k'     | 0x282030 | 'O'
   steel         | 's'     | 0x9a98ac | '-'

@@ -37,12 +37,12 @@ const drawing = `
   ^^^^^^^^^^^^^^^^^^^^^^....
   .####################.....
   .###++####++####++###.....
-  .###++####++####++###.....
+  .###++####++####++###===..
   .####################====.
   .%%%%%%#########DDDD#=====
-  .%oooo%#.......#DDDD#...=.
-  .%oooo%#.......#DDDD#...=.
-  .%oooo%#.......#DD*D#...=.
+  .%oooo%#.......#DDDD#=..=.
+  .%oooo%#.......#DDDD#=..=.
+  .%oooo%#.......#DD*D#=..=.
   .%oooo%#.......#DDDD#=====
   .%%%%%%#########DDDD#=.=.=
   .%%%%%%#########DDDD#=====

@@ -1,5 +1,6 @@
 // A low bridge scrapes off whatever is on top, which springs back as a quiff.
-import ../knead { blob, bruise, crumble, noun_for, pick, pour, stroke, summit }
+import ../clay { Clay }
+import ../knead { blob, bruise, crumble, noun_for, pick, pour, stroke }
 import ../paints { Prop }
 import ../plan { Spot }
 import ../scene { Beat, Scene }
@@ -26,9 +27,17 @@ fn under(x: Int, clearance: Int, beat: Beat) -> Beat {
   }
 }
 
+// However flat the house has become, there's a bridge that cuts into its bulk, if the cab fits.
+fn clearance_for(clay: Clay) -> Int {
+  for y in reverse plan.cab_height..=11 {
+    if clay.spots().count(spot => spot.y == y and spot.x >= plan.house_back) >= 20 { return y }
+  }
+
+  plan.cab_height
+}
+
 pub fn play(edit scene: Scene) {
-  // However flat the house has become, there's a bridge that's lower, so long as the cab fits.
-  clearance = (summit(scene.clay).y - 3).clamp(plan.cab_height, 11)
+  clearance = clearance_for(scene.clay)
   top = pick(scene.clay, spot => spot.y >= clearance)
   scene.show(under(63, clearance, Beat {
     caption: "A low bridge.\nThe driver ducks, which should do it.",

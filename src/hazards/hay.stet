@@ -1,0 +1,86 @@
+// A hay cart brushes past, and leaves a yellow streak on whatever is at its height.
+import ../clay { Clay }
+import ../knead { crumble, pick, shove }
+import ../paints { Prop }
+import ../plan { Spot }
+import ../scene { Beat, Scene }
+import ../scenery { deck_level }
+
+const horse_and_cart = `
+  ..wk..................
+  .wwwk.................
+  wwwwk.................
+  ...wwwwddddddddddddddd
+  ...wwwwwdddddddddddddd
+  ...wwwww.kkk.....kkk..
+  ...w...wk.d.k...k.d.k.
+  ..w....wkdddk...kdddk.
+  ..k....kk.d.k...k.d.k.
+  .........kkk.....kkk..
+  `
+
+// The hay is stacked high enough to reach `row` of the house.
+fn cart(x: Int, row: Int) -> List<Prop> {
+  top = deck_level + row + 4
+  var props: List<Prop> = [:sprite(x, 2, horse_and_cart)]
+  for y in 9..=top {
+    inset = max(y - top + 3, 0) + y % 2
+    props.push(
+      :block(
+        x + 7 + inset,
+        y,
+        (15 - 2 * inset + y % 3, 1),
+        if y % 3 == 0 { :straw } else { :yellow },
+      )
+    )
+  }
+
+  props
+}
+
+// How far a spot is above the middle of the streak, which climbs as the cart rides up the verge.
+fn above_streak(row: Int, spot: Spot) -> Int { spot.y - row - max(38 - spot.x, 0) / 6 }
+
+fn is_brushed(row: Int, spot: Spot) -> Bool { above_streak(row, spot).abs() <= 1 }
+
+fn brush(edit clay: Clay, row: Int, from_x: Int) {
+  for spot in clay.spots() {
+    if spot.x >= from_x and is_brushed(row, spot) { clay.streak(spot) }
+  }
+}
+
+pub fn play(edit scene: Scene) {
+  // Each cart is loaded to wherever the house is cleanest.
+  clean = scene.clay.spots().filter(spot => scene.clay.at(spot)?.is_streaked == false)
+  row = [8, 12, 16, 4].max_by(row => clean.count(spot => is_brushed(row, spot)))
+    else panic("there are rows")
+  scene.show(Beat {
+    caption: "A hay cart, coming the other way.\nEach driver feels that he has left plenty of room.",
+    pause: 2800ms,
+    props: cart(58, row),
+    drive: 12,
+  })
+
+  brush(edit scene.clay, row, 36)
+  scene.show(Beat { caption: "Fffff", pause: 900ms, props: cart(32, row), sway: -1.0, drive: 14 })
+
+  brush(edit scene.clay, row, 0)
+  dragged = pick(scene.clay, spot => row + 2 <= spot.y <= row + 4)
+  shove(edit scene.clay, dragged, spot => spot.moved(if spot.y == row + 3 { -3 } else { -1 }, 0))
+  scene.show(Beat {
+    caption: "Fffffffffffffffffffft.",
+    pause: 1600ms,
+    props: cart(-6, row),
+    sway: -1.6,
+    drive: 7,
+  })
+
+  crumble(edit scene.clay, Spot { x: 8, y: row + 3 }, 1)
+  scene.show(Beat {
+    caption: "The house has a yellow streak. Both drivers wave.\nInside, the owner very nearly sneezes.",
+    pause: 3200ms,
+    props: cart(-17, row),
+    sway: 1.0,
+    drive: 12,
+  })
+}

@@ -1,0 +1,115 @@
+// A toll booth squeezes one end of the ground floor, which has nowhere to go but upstairs.
+import math { pi }
+import ../clay { Clay }
+import ../knead { blob, bruise, crumble, noun_for, pick, pour, shove }
+import ../paints { Prop }
+import ../plan { Spot }
+import ../scene { Beat, Scene }
+import ../scenery { road_level }
+
+const booth = `
+  rwrwrw
+  rwrwrw
+  wggggw
+  wgbbgw
+  wgffgw
+  wgffgw
+  wbbbbw
+  wwwwww
+  wwwwww
+  rrrrrr
+  wwwwww
+  wwwwww
+  ssssss
+  `
+
+// The booths only reach the ground floor.
+const booth_height = 7
+
+// `back` and `front` are the inner edges of the lane.
+fn booths(back: Int, front: Int) -> List<Prop> {
+  [back - 6, front].flat_map(x => {
+    parts: List<Prop> = [:sprite(x, road_level, booth), :sign(x + 1, road_level + 4, "TOLL")]
+    parts
+  })
+}
+
+// Pushes lumps in under the upper floor, which rises to make room for them.
+fn send_upstairs(edit clay: Clay, lumps: [Spot], middle: Int) {
+  radius = 5.0
+  rise = F64(lumps.size) / (pi / 2.0 * radius)
+  shove(edit clay, pick(clay, spot => spot.y >= booth_height), spot => {
+    across = F64(spot.x - middle) / (radius + 1.0)
+    spot.moved(
+      0,
+      (rise * 0.85 * max(1.0 - across * across, 0.0).sqrt()).round().to_int_clamped(0, 12),
+    )
+  })
+
+  pour(edit clay, lumps, spot => {
+    blob(Spot { x: middle, y: booth_height }, radius, rise + 1.0, spot)
+      + if spot.y < booth_height { 99.0 } else { 0.0 }
+  })
+}
+
+pub fn play(edit scene: Scene) {
+  scene.show(Beat {
+    caption: "A toll booth.\nThe driver picks the lane marked CARS, because it has no line.",
+    pause: 2800ms,
+    props: booths(65, 71),
+    drive: 25,
+  })
+
+  jutting = pick(scene.clay, spot => spot.y < booth_height and 39 <= spot.x < plan.cab_back)
+  pour(edit scene.clay, jutting, spot => {
+    blob(Spot { x: 37, y: 4 }, 1.0, 2.5, spot)
+      + if spot.x >= 39 and spot.y < booth_height { 99.0 } else { 0.0 }
+  })
+
+  back_rooms = pick(scene.clay, spot => spot.y < booth_height and spot.x < plan.bed.x)
+  front_rooms = pick(scene.clay, spot => spot.y < booth_height and plan.bed.x < spot.x < 39)
+  back = back_rooms.map(spot => spot.x).min() else 23
+  bruise(edit scene.clay, spot => spot.y < booth_height and (spot.x <= back or spot.x == 38))
+  scene.show(Beat {
+    caption: "Eeeeeeerk.",
+    pause: 1300ms,
+    props: booths(back, 39),
+    sway: 1.0,
+    drive: 1,
+  })
+
+  scene.show(Beat {
+    caption: "The house is stuck.\nThe driver gives it a little more gas.",
+    pause: 2400ms,
+    props: booths(back, 39),
+    sway: -1.0,
+    drive: 2,
+  })
+
+  // If an earlier booth has had the back of the house, this one takes the front.
+  takes_back = back_rooms.size >= 14
+  squeezed = if takes_back { back_rooms } else { front_rooms }
+  victim = noun_for(scene.clay, squeezed)
+  send_upstairs(edit scene.clay, squeezed, if takes_back { 23 } else { 32 })
+  scene.show(Beat {
+    caption: "Ploop.",
+    pause: 1600ms,
+    props: if takes_back { booths(23, 39) } else { booths(back, 32) },
+    drive: 26,
+  })
+
+  crumble(edit scene.clay, Spot { x: 40, y: 0 }, 3)
+  news = if squeezed.is_empty() {
+    "It was only the mirrors."
+  } else {
+    "The {victim} is now upstairs."
+  }
+
+  scene.show(Beat {
+    caption: "{news} The attendant keeps the change.\nInside, the owner dreams of toothpaste.",
+    pause: 3200ms,
+    props: booths(-1, 6),
+    sway: 1.2,
+    drive: 12,
+  })
+}
