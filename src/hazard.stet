@@ -3,6 +3,8 @@ import ./hazards/bridge
 import ./hazards/toll
 import ./hazards/stop
 import ./hazards/hay
+import ./hazards/pothole
+import ./hazards/roundabout
 import ./scene { Scene }
 
 pub table Hazard | title: Str {
@@ -10,6 +12,8 @@ pub table Hazard | title: Str {
   toll           | "toll booth"
   stop           | "hard stop"
   hay            | "hay cart"
+  pothole        | "pothole"
+  roundabout     | "roundabout"
 }
 
 pub fn Hazard.play(self, edit scene: Scene) {
@@ -18,5 +22,7 @@ pub fn Hazard.play(self, edit scene: Scene) {
     :toll => toll.play(edit scene)
     :stop => stop.play(edit scene)
     :hay => hay.play(edit scene)
+    :pothole => pothole.play(edit scene)
+    :roundabout => roundabout.play(edit scene)
   }
 }

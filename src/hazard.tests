@@ -59,3 +59,14 @@ test "any two hazards leave a different house if they come in the other order" {
     }
   }
 }
+
+test "a pothole leaves the house wider, with its door on top" {
+  clay = after([:pothole])
+  expect clay.spots().any(spot => spot.x < plan.house_back)
+  expect clay.at(clay.spots().last() else panic("no house"))?.part == :door
+}
+
+test "a roundabout carries the door up over the bed" {
+  door = spots_of(after([:roundabout]), :door)
+  expect door.count(spot => spot.y >= 7) * 2 > door.size
+}

@@ -10,6 +10,7 @@ pub data Beat {
   behind: List<Prop> = [],  // beyond the truck
   props: List<Prop> = [],   // in front of it
   sway: F64 = 0.0,          // how far the top of the house wobbles forward
+  jump: Int = 0,            // how far the house is off the truck, which is an even number
   drive: Int = 0,           // how far the truck goes before the next frame
 }
 

@@ -41,12 +41,13 @@ fn Trip.drive(edit self, pixels: Int) {
 }
 
 fn Trip.film(edit self, beat: Beat) -> Frame {
+  level = deck_level + beat.jump
   var picture = scenery.backdrop(@shot)
   draw_props(edit picture, @shot, beat.behind)
   scenery.draw_truck(edit picture, @shot, 0, 0)
-  house.draw_house(edit picture, @shot, @clay, 0, deck_level, beat.sway + 0.6 * @shot.boil(0, 61))
+  house.draw_house(edit picture, @shot, @clay, 0, level, beat.sway + 0.6 * @shot.boil(0, 61))
   draw_props(edit picture, @shot, beat.props)
-  house.draw_sleeper(edit picture, @shot, 0, deck_level)
+  house.draw_sleeper(edit picture, @shot, 0, level)
   for spill in @spills {
     middle = 30 + spill.distance - @shot.distance
     house.draw_heap(edit picture, @shot, @clay.roadside[spill.from..spill.to], middle, 4)
