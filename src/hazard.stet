@@ -5,6 +5,8 @@ import ./hazards/stop
 import ./hazards/hay
 import ./hazards/pothole
 import ./hazards/roundabout
+import ./hazards/goose
+import ./hazards/thumb
 import ./scene { Scene }
 
 pub table Hazard | title: Str {
@@ -14,6 +16,8 @@ pub table Hazard | title: Str {
   hay            | "hay cart"
   pothole        | "pothole"
   roundabout     | "roundabout"
+  goose          | "goose"
+  thumb          | "thumb"
 }
 
 pub fn Hazard.play(self, edit scene: Scene) {
@@ -24,5 +28,7 @@ pub fn Hazard.play(self, edit scene: Scene) {
     :hay => hay.play(edit scene)
     :pothole => pothole.play(edit scene)
     :roundabout => roundabout.play(edit scene)
+    :goose => goose.play(edit scene)
+    :thumb => thumb.play(edit scene)
   }
 }

@@ -70,3 +70,17 @@ test "a roundabout carries the door up over the bed" {
   door = spots_of(after([:roundabout]), :door)
   expect door.count(spot => spot.y >= 7) * 2 > door.size
 }
+
+test "a goose leaves a hole with clay all around it" {
+  before = Clay.new()
+  clay = after([:goose])
+  hole = before.spots().filter(spot => clay.at(spot) is none)
+  expect hole.size == 21 and clay.roadside.size == 21
+  expect hole.all(spot => spot.neighbors().all(next => before.at(next) is not none))
+}
+
+test "a thumb presses the chimney down into a dented hollow" {
+  clay = after([:thumb])
+  expect every y in 9..plan.height { clay.at(Spot { x: 33, y }) is none }
+  expect clay.spots().count(spot => clay.at(spot)?.is_dented == true) >= 12
+}

@@ -6,6 +6,7 @@ import ./canvas { Canvas, Color, rgb }
 pub table Paint | key: u8 | hex: Int | plain: u8 {
   white         | 'w'     | 0xfbf4e8 | ':'
   skin          | 'f'     | 0xf6bd98 | 'o'
+  crease        | 'F'     | 0xdc9478 | 'o'
   red           | 'r'     | 0xdc3c44 | 'x'
   blue          | 'b'     | 0x5a80dc | '~'
   night         | 'n'     | 0x3a2c5a | ' '
