@@ -54,17 +54,19 @@ fn cell_index(x: Int, y: Int) -> Int? {
   if 0 <= x < width and 0 <= y < height { (rows - 1 - y / 2) * width + x } else { none }
 }
 
-pub fn Canvas.color_at(self, x: Int, y: Int) -> Color? {
-  cell = @cells[try cell_index(x, y)]
-  if y % 2 == 1 { cell.upper } else { cell.lower }
-}
-
 pub fn Canvas.paint(edit self, x: Int, y: Int, color: Color, plain: u8 = ' ') {
   index = cell_index(x, y) else return
   edit cell = @cells[index]
   if y % 2 == 1 { cell.upper = color } else { cell.lower = color }
   cell.mark = none
   cell.plain = plain
+}
+
+pub fn Canvas.darken(edit self, x: Int, y: Int, amount: F64) {
+  index = cell_index(x, y) else return
+  edit cell = @cells[index]
+  edit pixel = if y % 2 == 1 { cell.upper } else { cell.lower }
+  pixel = pixel.shaded(-amount)
 }
 
 // Writes ASCII text over the picture.

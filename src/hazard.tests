@@ -1,11 +1,6 @@
 import ./clay { Clay }
+import ./helpers { after }
 import ./plan { Part, Spot }
-
-fn after(hazards: [Hazard]) -> Clay {
-  var scene = Scene.new(Clay.new())
-  for hazard in hazards { hazard.play(edit scene) }
-  scene.clay
-}
 
 fn spots_of(clay: Clay, part: Part) -> List<Spot> {
   clay.spots().filter(spot => clay.at(spot)?.part == part)

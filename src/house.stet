@@ -21,7 +21,7 @@ pub fn draw_lump(edit picture: Canvas, shot: Shot, x: Int, y: Int, lump: Lump, b
   own = rgb(hex_of(lump.part))
 
   // The door only takes a light stain, so that it can still be found.
-  stain = if not lump.is_streaked { 0.0 } else if lump.part.is_door() { 0.3 } else { 0.92 }
+  stain = if not lump.is_streaked { 0.0 } else if lump.part.is_door() { 0.1 } else { 0.92 }
   color = own.toward(rgb(0xffd820), stain).shaded(if lump.is_dented { bevel - 0.24 } else { bevel })
   plain: u8 = if lump.part.is_door() {
     lump.part.letter

@@ -1,6 +1,7 @@
 import cli
+import ./frame { Frame }
 import ./hazard { Hazard }
-import ./trip { Frame, Trip }
+import ./trip { Trip }
 
 // A clay house rides down the highway, and keeps every dent that it collects.
 data Options { hazards: List<Text> }
@@ -24,5 +25,6 @@ fn main() -> u8 {
   var journey = Trip.new(0)
   show(journey.set_off())
   for hazard in route { show(journey.meet(hazard)) }
+  show(journey.arrive())
   0
 }

@@ -43,6 +43,12 @@ fn draw_sky(edit picture: Canvas, shot: Shot) {
   }
 }
 
+fn draw_grass(edit picture: Canvas, shot: Shot, x: Int, y: Int) {
+  along = x + shot.distance
+  grass = rgb(0x548448).shaded(0.06 * shot.grain(along / 3, y))
+  picture.paint(x, y, shot.lit(grass, x, y), if y / 2 == 1 and along % 6 == 0 { ',' } else { ' ' })
+}
+
 fn draw_land(edit picture: Canvas, shot: Shot) {
   hill = sunrise(0x3c2650, 0x6c5874, 0x9cac74, shot.warmth)
   for x in 0..canvas.width {
@@ -56,10 +62,7 @@ fn draw_land(edit picture: Canvas, shot: Shot) {
       picture.paint(x, y, shot.lit(rgb(if is_line { 0xd8ccbc } else { 0x645c70 }), x, y))
     }
 
-    for y in 0..road_level {
-      grass = rgb(0x548448).shaded(0.06 * shot.grain(along / 3, y))
-      picture.paint(x, y, shot.lit(grass, x, y), if y >= 2 and along % 6 == 0 { ',' } else { ' ' })
-    }
+    for y in 0..road_level { draw_grass(edit picture, shot, x, y) }
   }
 }
 
@@ -67,6 +70,16 @@ pub fn backdrop(shot: Shot) -> Canvas {
   var picture = Canvas.new()
   draw_sky(edit picture, shot)
   draw_land(edit picture, shot)
+  picture
+}
+
+// The same sky and hills, over grass and no road.
+pub fn lawn(shot: Shot) -> Canvas {
+  var picture = backdrop(shot)
+  for y in road_level..horizon {
+    for x in 0..canvas.width { draw_grass(edit picture, shot, x, y) }
+  }
+
   picture
 }
 

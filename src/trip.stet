@@ -1,28 +1,12 @@
 // The trip, as the frames that show it.
-import ./canvas { Canvas, Style }
+import ./arrival
 import ./clay { Clay }
+import ./frame { Frame }
 import ./hazard { Hazard }
 import ./house
 import ./paints { Shot, draw_props }
 import ./scene { Beat, Scene }
 import ./scenery { deck_level }
-
-// `pause` is how long the frame is held before the next one.
-pub data Frame { picture: Canvas, caption: Text, pause: Duration }
-
-const caption_rows = 2
-
-// Every frame has the same number of lines, so that in a small terminal each replaces the last.
-pub fn Frame.text(self, style: Style) -> Text {
-  var lines: List<Text> = [""]
-  lines.append(@picture.lines(style))
-  caption = @caption.lines()
-  for row in 0..caption_rows {
-    lines.push(if caption.get(row) is some(words) { "  {words}" } else { "" })
-  }
-
-  lines.join("\n")
-}
 
 // A run of the roadside's lumps that came off together, and how far along the road that was.
 data Spill { hazard: Hazard, from: Int, to: Int, distance: Int }
@@ -37,7 +21,7 @@ pub fn Trip.new(seed: Int) -> Trip {
 fn Trip.drive(edit self, pixels: Int) {
   @shot.number += 1
   @shot.distance += pixels
-  @shot.warmth += (0.9 - @shot.warmth) / 36.0
+  @shot.warmth += (0.9 - @shot.warmth) / 30.0
 }
 
 fn Trip.film(edit self, beat: Beat) -> Frame {
@@ -99,3 +83,5 @@ pub fn Trip.meet(edit self, hazard: Hazard) -> List<Frame> {
   frames.push(@film(Beat { caption, pause: 1800ms, drive: 89 }))
   frames
 }
+
+pub fn Trip.arrive(edit self) -> List<Frame> { arrival.film(@clay, edit @shot) }
