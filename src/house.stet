@@ -54,8 +54,14 @@ pub fn draw_house(edit picture: Canvas, shot: Shot, clay: Clay, right: Int, up: 
   }
 
   nudge = shot.boil(0, 60).to_int_clamped(-1, 1)
-  thumbprint(edit picture, right + 22 + nudge, up + 12, 0.3)
-  picture.press(right + 29 - nudge, up + 8, "(@))", 0.22)
+  if clay.at(Spot { x: 25, y: 12 }) is not none {
+    thumbprint(edit picture, right + 22 + nudge, up + 12, 0.3)
+  }
+
+  if clay.at(Spot { x: 30, y: 8 }) is not none {
+    picture.press(right + 29 - nudge, up + 8, "(@))", 0.22)
+  }
+
   picture.press(right + 24 + nudge, up, "((@)", 0.22)
 }
 
@@ -79,18 +85,23 @@ pub fn draw_sleeper(edit picture: Canvas, shot: Shot, right: Int, up: Int) {
   }
 }
 
-// Draws lumps as a mound that's centered on `middle` and is at most `tall` pixels high.
-pub fn draw_heap(edit picture: Canvas, shot: Shot, lumps: [Lump], middle: Int, tall: Int) {
-  var drawn = 0, reach = 0
-  while drawn < lumps.size {
-    for y in 0..min(reach + 1, tall) {
-      for x in [middle - (reach - y) - 1, middle + (reach - y)] {
-        lump = lumps.get(drawn) else return
-        draw_lump(edit picture, shot, x, y, lump)
-        drawn += 1
-      }
-    }
+// Draws lumps as a mound around `middle`, that grows no wider or taller than `room`.
+pub fn draw_heap(
+  edit picture: Canvas,
+  shot: Shot,
+  lumps: [Lump],
+  middle: Int,
+  base: Int,
+  room: (Int, Int),
+) {
+  (wide, tall) = room
+  var places = List<Spot>()
+  for y in 0..tall {
+    for x in -wide / 2..wide / 2 { places.push(Spot { x, y }) }
+  }
 
-    reach += 1
+  places.sort_by(place => (2 * place.x + 1).abs() + 2 * place.y)
+  for at, lump in lumps {
+    draw_lump(edit picture, shot, middle + places[at].x, base + places[at].y, lump)
   }
 }

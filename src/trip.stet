@@ -1,6 +1,7 @@
 // The trip, as the frames that show it.
 import ./arrival
-import ./clay { Clay }
+import ./canvas
+import ./clay { Clay, Lump }
 import ./frame { Frame }
 import ./hazard { Hazard }
 import ./house
@@ -24,6 +25,8 @@ fn Trip.drive(edit self, pixels: Int) {
   @shot.warmth += (0.9 - @shot.warmth) / 30.0
 }
 
+fn Trip.lumps_of(self, spill: Spill) -> [Lump] { @clay.roadside[spill.from..spill.to] }
+
 fn Trip.film(edit self, beat: Beat) -> Frame {
   level = deck_level + beat.jump
   var picture = scenery.backdrop(@shot)
@@ -34,7 +37,15 @@ fn Trip.film(edit self, beat: Beat) -> Frame {
   house.draw_sleeper(edit picture, @shot, 0, level)
   for spill in @spills {
     middle = 30 + spill.distance - @shot.distance
-    house.draw_heap(edit picture, @shot, @clay.roadside[spill.from..spill.to], middle, 4)
+    if middle < -canvas.width { continue }
+    house.draw_heap(
+      edit picture,
+      @shot,
+      @lumps_of(spill),
+      middle,
+      0,
+      (canvas.width, scenery.road_level),
+    )
   }
 
   @drive(beat.drive)
@@ -84,4 +95,35 @@ pub fn Trip.meet(edit self, hazard: Hazard) -> List<Frame> {
   frames
 }
 
-pub fn Trip.arrive(edit self) -> List<Frame> { arrival.film(@clay, edit @shot) }
+// All that has come off, in a heap for each kind of hazard, and a count of all the clay.
+fn Trip.look_back(self) -> Frame {
+  var heaps = Map<Hazard, List<Lump>>()
+  for spill in @spills {
+    heaps.get_or_insert(spill.hazard, []).extend(@lumps_of(spill))
+  }
+
+  var picture = scenery.backdrop(@shot), position = 0
+  for hazard, lumps in heaps {
+    middle = (2 * position + 1) * canvas.width / (2 * heaps.size)
+    position += 1
+    house.draw_heap(edit picture, @shot, lumps, middle, 2, (8, canvas.height - 2))
+    label = hazard.name
+    left = (middle - label.size / 2).clamp(0, canvas.width - label.size)
+    picture.write(left, 0, label, canvas.rgb(0xfff6e6))
+  }
+
+  set_off = Clay.new().spots().size
+  Frame {
+    picture,
+    caption: "Nearly there. A last look in the mirror.\n"
+      + "Of {set_off} lumps of clay, {@clay.spots().size} are aboard"
+      + " and {@clay.roadside.size} stuck to the roadside.",
+    pause: 4s,
+  }
+}
+
+pub fn Trip.arrive(edit self) -> List<Frame> {
+  var frames: List<Frame> = [@look_back()]
+  frames.append(arrival.film(@clay, edit @shot))
+  frames
+}
