@@ -1,10 +1,75 @@
 // These tests run the real main on a simulated machine.
 import server/scenarios { run_command }
+import ./hazard { Hazard }
 
-test "the truck sets off, and meets the hazards that are named" with scenarios {
-  scenarios.run(main, autostart: false, () => {
-    expect run_command("").stdout.contains("The truck sets off.")
-    expect run_command("bridge").stdout.contains("The roof is now a quiff.")
-    expect run_command("moat").exit_code == 2
+fn with_tool(scene: fn()) { scenarios.run(main, autostart: false, scene) }
+
+fn is_in_order(output: Str, phrases: [Str]) -> Bool {
+  var rest = output
+  for phrase in phrases { rest = rest.cut_text(phrase).1 else return false }
+  true
+}
+
+test "hazards come in the order that they're named" with scenarios {
+  with_tool(() => {
+    result = run_command("--plain --seed 3 hay 'low bridge' stop toll")
+    expect result.exit_code == 0 and result.stderr == ""
+    expect is_in_order(result.stdout, [
+      "The truck sets off.",
+      "The house has a yellow streak.",
+      "The roof is now a quiff.",
+      "The porch does not.",
+      "The parlor is now upstairs.",
+      "The owner opens his front door.",
+      "To see it again: --seed 3 hay bridge stop toll\n",
+    ])
+  })
+}
+
+test "the last line repeats a trip that the seed chose" with scenarios {
+  with_tool(() => {
+    first = run_command("auto").stdout
+    arguments = first.cut_text("To see it again: ").1 else panic("no last line")
+    expect arguments.words().count() == 7
+    expect run_command(arguments.trim()).stdout == first
+  })
+}
+
+test "an unknown hazard is refused before the truck sets off" with scenarios {
+  with_tool(() => {
+    result = run_command("bridge moat")
+    expect result.exit_code == 2 and result.stdout == ""
+    expect result.stderr.contains("there's no hazard called moat")
+  })
+}
+
+test "the help names every hazard" with scenarios {
+  with_tool(() => {
+    help = run_command("--help").stdout
+    for hazard in Hazard.all { expect help.contains(hazard.name) }
+  })
+}
+
+test "frames are in color unless that's turned off" with scenarios {
+  with_tool(() => {
+    expect run_command("home").stdout.contains("\u{1b}[38;2;")
+    plain = run_command("--seed 1 --plain home").stdout
+    expect plain.is_ascii() and not plain.contains("\u{1b}")
+    expect run_command("NO_COLOR=1 --seed 1 home").stdout == plain
+  })
+}
+
+fn time_of(arguments: Str, has_terminal: Bool) -> Duration {
+  start = Clock.monotonic()
+  expect run_command(arguments, has_terminal: has_terminal).exit_code == 0
+  Clock.monotonic() - start
+}
+
+test "it takes its time on a terminal, and not in a pipe" with scenarios {
+  with_tool(() => {
+    expect 50s < time_of("--plain bridge", true) < 65s
+    expect time_of("--plain bridge", false) < 1s
+    expect time_of("--plain --pauses 0 bridge", true) < 1s
+    expect 25s < time_of("--plain --pauses 50 bridge", false) < 33s
   })
 }

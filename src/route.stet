@@ -1,0 +1,73 @@
+// Which hazards the truck meets: the ones that are named, and the ones that the seed chooses.
+import random
+import ./hazard { Hazard }
+
+// What a word can ask for.
+pub type Step =
+  | meet(Hazard)
+  | any   // The seed chooses one hazard.
+  | auto  // The seed chooses the rest of the trip.
+  | home  // The trip ends.
+
+fn Step.ends_trip(self) -> Bool { self is :auto | :home }
+
+pub type BadWord = unknown(Text) | too_late(Text)
+
+pub BadWord is Shown {
+  fn text(self) -> LogLine {
+    match self {
+      :unknown(word) => "there's no hazard called {word}"
+      :too_late(word) => "{word} comes after the end of the trip"
+    }
+  }
+}
+
+// These are skipped, so that "a low bridge, then the toll booth" is a route.
+const filler: List<Text> = ["a", "the", "and", "then", "low", "booth", "hard", "cart"]
+
+table step_named(word: Str) -> Step? {
+  "any"  => :any
+  "auto" => :auto
+  "home" => :home
+  else   => Hazard.from_name(word).map(hazard => Step.meet(hazard))
+}
+
+pub fn parse(line: Str) -> List<Step> {
+  var steps = List<Step>()
+  spaced = line.lower_ascii().replace(",", " ").replace("-", " ")
+  for word in spaced.words() {
+    if filler.has(word) { continue }
+    if steps.last()?.ends_trip() == true { fail BadWord.too_late(word) }
+    steps.push(step_named(word) else fail BadWord.unknown(word))
+  }
+
+  steps
+}
+
+// How many hazards there are in a trip that the seed finishes.
+const full_trip = 5
+
+pub type Route { pub readonly met: List<Hazard>, pub readonly is_over: Bool, rng: random.Rng }
+
+pub fn Route.new(seed: Int) -> Route { Route { met: [], is_over: false, rng: random.new(seed) } }
+
+// No hazard comes up again until all of the others have come up as often.
+fn Route.choose(edit self) -> Hazard {
+  counts = Hazard.all.map(hazard => @met.count(met => met == hazard))
+  rarest = Hazard.all.filter(hazard => counts[Int(hazard)] == counts.min())
+  @rng.choice(rarest) else panic("some hazard is the rarest")
+}
+
+// Returns the hazards that this step leads to.
+pub fn Route.follow(edit self, step: Step) -> List<Hazard> {
+  before = @met.size
+  match step {
+    :meet(hazard) => @met.push(hazard)
+    :any => @met.push(@choose())
+    :auto => while @met.size < full_trip { @met.push(@choose()) }
+    :home => {}
+  }
+
+  @is_over = step.ends_trip()
+  copy @met[before..]
+}

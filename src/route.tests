@@ -1,0 +1,36 @@
+test "hazards are named as in a sentence, or by one word" {
+  expect parse("A low bridge, then the TOLL booth and a hard-stop\thay cart")
+    == [:meet(:bridge), :meet(:toll), :meet(:stop), :meet(:hay)]
+  expect parse("any auto") == [:any, :auto]
+  expect parse("bridge moat") fails :unknown("moat")
+  expect parse("home bridge") fails :too_late("bridge")
+}
+
+test "each hazard goes by its name and its title" {
+  hazard = each(Hazard.all)
+  expect parse(hazard.name) == [:meet(hazard)]
+  expect parse(hazard.title) == [:meet(hazard)]
+}
+
+test "the seed finishes a trip without repeating a hazard" (seed: Int, named: Hazard) {
+  var route = Route.new(seed)
+  expect route.follow(:meet(named)) == [named]
+  expect route.follow(:auto).size == 4
+  expect Set.of(route.met).size == 5 and route.is_over
+}
+
+test "the seed gets through every hazard before it starts again" (seed: Int) {
+  var route = Route.new(seed)
+  for _ in 0..2 * Hazard.all.size { _ = route.follow(:any) }
+  for round in route.met.chunks(Hazard.all.size) { expect Set.of(round).size == Hazard.all.size }
+}
+
+fn chosen(seed: Int) -> List<Hazard> {
+  var route = Route.new(seed)
+  route.follow(:auto)
+}
+
+test "a seed always chooses the same trip, and other seeds choose others" {
+  expect chosen(7) == chosen(7)
+  expect Set.of(List.filled_by(20, seed => chosen(seed))).size == 20
+}
