@@ -1,5 +1,5 @@
 // These tests run the real main on a simulated machine.
-import server/scenarios { run_command }
+import server/scenarios { becomes_true, run_command, start_command }
 import ./hazard { Hazard }
 
 fn with_tool(scene: fn()) { scenarios.run(main, autostart: false, scene) }
@@ -71,5 +71,49 @@ test "it takes its time on a terminal, and not in a pipe" with scenarios {
     expect time_of("--plain bridge", false) < 1s
     expect time_of("--plain --pauses 0 bridge", true) < 1s
     expect 25s < time_of("--plain --pauses 50 bridge", false) < 33s
+  })
+}
+
+// What's printed for this input, apart from the prompts.
+fn typed(input: [u8]) -> Text {
+  result = run_command("--plain --seed 9", input: input)
+  expect result.exit_code == 0
+  result.stdout.replace(prompt() + "\n", "")
+}
+
+fn named(route: Str) -> Text { run_command("--plain --seed 9 {route}").stdout }
+
+test "typed lines make the same trip as the command line" with scenarios {
+  with_tool(() => {
+    expect typed("toll booth\r\ngoose, hay") == named("toll goose hay")
+    expect typed("\n \nhome\nbridge\n") == named("any any")
+    expect typed("thumb\nauto\n") == named("thumb auto")
+    expect typed("home\n") == named("home")
+  })
+}
+
+test "with no input at all, the seed chooses the trip" with scenarios {
+  with_tool(() => { expect typed("") == named("auto") })
+}
+
+test "a line with a mistake is reported and left out" with scenarios {
+  with_tool(() => {
+    input = concat(["bridge moat\n", [0xff, 0x1b, '\n'], "hay\n"])
+    expect typed(input) == named("hay")
+    errors = run_command("", input: input).stderr
+    expect errors.starts_with("wide-load: there's no hazard called moat\n")
+    expect errors.lines().size == 2 and not errors.contains("\u{1b}")
+  })
+}
+
+test "each line is played before the next is asked for" with scenarios {
+  with_tool(() => {
+    process = start_command("--plain", has_terminal: true)
+    expect becomes_true(10s, () => process.stdout().count("What's next?") == 1)
+    process.type_text("bridge\r")
+    expect becomes_true(20s, () => process.stdout().count("What's next?") == 2)
+    expect process.stdout().contains("quiff") and not process.stdout().contains("The paper.")
+    process.type_text("home\r")
+    expect process.wait_for_exit(1m) == 0
   })
 }
