@@ -64,7 +64,7 @@ pub const bed = Spot { x: 24, y: 2 }
 pub const footing = Spot { x: 27, y: 0 }
 
 pub fn Spot.is_on_stage(self) -> Bool { 0 <= @x < width and 0 <= @y < height }
-pub fn Spot.is_in_bed(self) -> Bool { 24 <= @x <= 30 and 2 <= @y <= 5 }
+pub fn Spot.is_in_bed(self) -> Bool { bed.x <= @x < bed.x + 7 and bed.y <= @y < bed.y + 4 }
 
 // The bed, and the floor, walls and ceiling around it.
 pub fn Spot.is_in_bedroom(self) -> Bool { 23 <= @x <= 31 and 0 <= @y <= 6 }
