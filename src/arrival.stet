@@ -187,10 +187,11 @@ fn fetching_the_paper(clay: Clay) -> List<Cue> {
     Cue { caption: "Thwap. The paper.", pause: 2s, owner: :awake, props: [paper] },
     Cue {
       caption: "The owner opens his front door.\nIt is {whereabouts(clay)}.",
-      pause: 3400ms,
+      pause: 3s,
       owner: :outside,
-      props: [paper, owner_at(x, y)],
+      props: [paper],
     },
+    Cue { caption: "\"Morning.\"", pause: 2400ms, owner: :outside, props: [paper, owner_at(x, y)] },
     way_down,
     Cue {
       caption: "There isn't a mark on him. He has never slept better.\nHe turns, and has a good long look at his house.",

@@ -18,8 +18,8 @@ test "the owner steps out from the door, wherever it is" {
   step = doorstep(clay)
   expect is_door(clay, step)
 
-  opening = arrive(clay).first_where(frame => frame.caption.contains("opens his front door"))
-    else panic("he stayed in")
+  opening =
+    arrive(clay).first_where(frame => frame.caption.contains("Morning.")) else panic("he stayed in")
   chest = opening.picture.lines(:plain)[canvas.rows - 1 - (ground + step.y + 2) / 2]
   expect chest[lot + step.x - 1..=lot + step.x + 1] == "x:x"  // These are his pajamas' stripes.
 }
