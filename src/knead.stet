@@ -139,6 +139,11 @@ pub fn blob(center: Spot, wide: F64, tall: F64, spot: Spot) -> F64 {
   (F64(spot.x - center.x) / wide).hypot(F64(spot.y - center.y) / tall)
 }
 
+// Added to a mold, this keeps clay out of a spot unless there's no other way to stay stuck on.
+pub fn barred(is_barred: Bool) -> F64 {
+  if is_barred { 99.0 } else { 0.0 }
+}
+
 // All of the lumps that are joined to this one, side to side.
 fn piece_at(clay: Clay, start: Spot) -> Set<Spot> {
   var piece = Set.of([start]), waiting: List<Spot> = [start]

@@ -23,7 +23,10 @@ pub BadWord is Shown {
 }
 
 // These are skipped, so that "a low bridge, then the toll booth" is a route.
-const filler: List<Text> = ["a", "the", "and", "then", "low", "booth", "hard", "cart"]
+fn is_filler(word: Str) -> Bool {
+  word is "a" | "the" | "and" | "then"
+    or Hazard.all.any(hazard => word != hazard.name and hazard.title.words().has(word))
+}
 
 table step_named(word: Str) -> Step? {
   "any"  => :any
@@ -36,7 +39,7 @@ pub fn parse(line: Str) -> List<Step> {
   var steps = List<Step>()
   spaced = line.lower_ascii().replace(",", " ").replace("-", " ")
   for word in spaced.words() {
-    if filler.has(word) { continue }
+    if is_filler(word) { continue }
     if steps.last()?.ends_trip() == true { fail BadWord.too_late(word) }
     steps.push(step_named(word) else fail BadWord.unknown(word))
   }

@@ -101,15 +101,13 @@ const wheels: List<Text> = [
   ".kkk.\nkkskk\nksssk\nkkskk\n.kkk.", ".kkk.\nksksk\nkkskk\nksksk\n.kkk.",
 ]
 
-// `right` and `up` say how far the truck is from its usual place.
-pub fn draw_truck(edit picture: Canvas, shot: Shot, right: Int, up: Int) {
-  deck = deck_level + up
-  slab(edit picture, shot, right + 11, deck - 2, (plan.cab_back - 11, 2), :wood)
-  stamp(edit picture, shot, right + plan.cab_back, deck - 3, cab)
+pub fn draw_truck(edit picture: Canvas, shot: Shot) {
+  slab(edit picture, shot, 11, deck_level - 2, (plan.cab_back - 11, 2), :wood)
+  stamp(edit picture, shot, plan.cab_back, deck_level - 3, cab)
   for x in [12, 18, 49] {
-    stamp(edit picture, shot, right + x, road_level + up, wheels[shot.distance % 2])
+    stamp(edit picture, shot, x, road_level, wheels[shot.distance % 2])
   }
 
-  slab(edit picture, shot, right + 26, deck - 2, (11, 2), :yellow)
-  picture.write(right + 26, deck - 2, " WIDE LOAD ", rgb(0x282030))
+  slab(edit picture, shot, 26, deck_level - 2, (11, 2), :yellow)
+  picture.write(26, deck_level - 2, " WIDE LOAD ", rgb(0x282030))
 }

@@ -31,7 +31,7 @@ fn Trip.film(edit self, beat: Beat) -> Frame {
   level = deck_level + beat.jump
   var picture = scenery.backdrop(@shot)
   draw_props(edit picture, @shot, beat.behind)
-  scenery.draw_truck(edit picture, @shot, 0, 0)
+  scenery.draw_truck(edit picture, @shot)
   house.draw_house(edit picture, @shot, @clay, 0, level, beat.sway + 0.6 * @shot.boil(0, 61))
   draw_props(edit picture, @shot, beat.props)
   house.draw_sleeper(edit picture, @shot, 0, level)

@@ -1,6 +1,6 @@
 // A low bridge scrapes off whatever is on top, which springs back as a quiff.
 import ../clay { Clay }
-import ../knead { blob, bruise, crumble, noun_for, pick, pour, stroke }
+import ../knead { barred, blob, bruise, crumble, noun_for, pick, pour, stroke }
 import ../paints { Prop }
 import ../plan { Spot }
 import ../scene { Beat, Scene }
@@ -58,15 +58,15 @@ pub fn play(edit scene: Scene) {
   victim = noun_for(scene.clay, top)
   ploughed = top.filter(spot => spot.x >= 29)
   pour(edit scene.clay, ploughed, spot => {
-    is_open = spot.x < 29 and spot.y >= clearance
-    blob(Spot { x: 28, y: clearance + 2 }, 1.0, 1.0, spot) + if is_open { 0.0 } else { 99.0 }
+    blob(Spot { x: 28, y: clearance + 2 }, 1.0, 1.0, spot)
+      + barred(spot.x >= 29 or spot.y < clearance)
   })
 
   scene.show(under(29, clearance, Beat { caption: "Thup.", pause: 900ms, drive: 11 }))
 
   smear = [(17, clearance + 1, 3.0), (10, clearance + 2, 2.6), (1, clearance + 2, 1.0)]
   pour(edit scene.clay, pick(scene.clay, spot => spot.y >= clearance), spot => {
-    stroke(smear, spot) + if spot.x < 18 and spot.y >= clearance { 0.0 } else { 99.0 }
+    stroke(smear, spot) + barred(spot.x >= 18 or spot.y < clearance)
   })
 
   bruise(edit scene.clay, spot => spot.y == clearance - 1 and spot.x >= 18)

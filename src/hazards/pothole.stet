@@ -1,7 +1,7 @@
 // A pothole throws the house in the air. It lands squat, and the door, which flew highest, lands
 // last.
 import ../clay { Clay }
-import ../knead { blob, bruise, crumble, is_door, pick, pour, shove }
+import ../knead { barred, blob, bruise, crumble, is_door, pick, pour, shove }
 import ../paints { Prop }
 import ../plan { Spot }
 import ../scene { Beat, Scene }
@@ -23,11 +23,7 @@ fn toss_door(edit clay: Clay) {
 // Three rows from above the bedroom bulge out around the base, and what was on them drops.
 fn slump(edit clay: Clay) {
   layer = pick(clay, spot => 8 <= spot.y <= 10 and spot.x < 40 and not is_door(clay, spot))
-  pour(
-    edit clay,
-    layer,
-    spot => blob(Spot { x: 27, y: 0 }, 2.2, 1.0, spot) + if spot.y >= 8 { 99.0 } else { 0.0 },
-  )
+  pour(edit clay, layer, spot => blob(Spot { x: 27, y: 0 }, 2.2, 1.0, spot) + barred(spot.y >= 8))
   shove(edit clay, pick(clay, spot => spot.y > 10 and spot.x < 40), spot => spot.moved(0, -3))
 }
 

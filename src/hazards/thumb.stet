@@ -1,7 +1,7 @@
 // A thumb comes out of the sky, and presses on whatever sticks up the most.
 import ../canvas
 import ../clay { Clay }
-import ../knead { blob, bruise, crumble, noun_for, pick, pour, summit }
+import ../knead { barred, blob, bruise, crumble, noun_for, pick, pour, summit }
 import ../paints { Prop }
 import ../plan { Spot }
 import ../scene { Beat, Scene }
@@ -32,7 +32,7 @@ fn is_under_thumb(tip: Spot, spot: Spot) -> Bool {
 // What's under the thumb wells up on both sides of it.
 fn press(edit clay: Clay, tip: Spot) {
   pour(edit clay, pick(clay, spot => is_under_thumb(tip, spot)), spot => {
-    blob(tip.moved(0, 4), 1.0, 1.2, spot) + if is_under_thumb(tip, spot) { 99.0 } else { 0.0 }
+    blob(tip.moved(0, 4), 1.0, 1.2, spot) + barred(is_under_thumb(tip, spot))
   })
 }
 

@@ -1,7 +1,7 @@
 // A toll booth squeezes one end of the ground floor, which has nowhere to go but upstairs.
 import math { pi }
 import ../clay { Clay }
-import ../knead { blob, bruise, crumble, noun_for, pick, pour, shove }
+import ../knead { barred, blob, bruise, crumble, noun_for, pick, pour, shove }
 import ../paints { Prop }
 import ../plan { Spot }
 import ../scene { Beat, Scene }
@@ -48,7 +48,7 @@ fn send_upstairs(edit clay: Clay, lumps: [Spot], middle: Int) {
 
   pour(edit clay, lumps, spot => {
     blob(Spot { x: middle, y: booth_height }, radius, rise + 1.0, spot)
-      + if spot.y < booth_height { 99.0 } else { 0.0 }
+      + barred(spot.y < booth_height)
   })
 }
 
@@ -62,8 +62,7 @@ pub fn play(edit scene: Scene) {
 
   jutting = pick(scene.clay, spot => spot.y < booth_height and 39 <= spot.x < plan.cab_back)
   pour(edit scene.clay, jutting, spot => {
-    blob(Spot { x: 37, y: 4 }, 1.0, 2.5, spot)
-      + if spot.x >= 39 and spot.y < booth_height { 99.0 } else { 0.0 }
+    blob(Spot { x: 37, y: 4 }, 1.0, 2.5, spot) + barred(spot.x >= 39 and spot.y < booth_height)
   })
 
   back_rooms = pick(scene.clay, spot => spot.y < booth_height and spot.x < plan.bed.x)
