@@ -14,3 +14,22 @@
 5. Every mishap works on the shape that the last one left, so order matters.
 6. The house arrives in one piece, with its door, and the owner steps out from wherever that is.
 7. The same seed and the same hazards make the same trip.
+
+## Other rules
+- The shape depends only on the hazards and their order. The seed chooses hazards, and places the
+  thumbprints and the wobble. With no `--seed`, there's a new one for each trip.
+- The seed doesn't choose a hazard again until all of the others have come up as often.
+- If any hazard is named on the command line, standard input isn't read.
+- The end of the input means `home`, or `auto` if there hasn't been a hazard yet.
+- Capitals, commas, hyphens, "a", "the", "and" and "then" are ignored, and so are the other words of
+  a hazard's title, as in "low bridge".
+- An unknown word, or one after `auto` or `home`, is refused. On the command line, that exits with 2
+  before the first frame. In a typed line, it's reported on standard error, none of that line
+  happens, and the trip goes on. Input that can't be read exits with 1.
+- Frames stay in color in a pipe, since the color is the picture.
+- A dent is a mark on a lump, and goes wherever the lump does. A later hazard may fill in a hollow.
+- After each blow, a loose piece of up to 8 lumps falls to the roadside. A larger one, or one with
+  any door in it, hangs on by a string. What's shoved out of the space above the truck comes off too.
+- The bedroom never moves, so enough hazards wear the house down to that and the door.
+- If the door has been smeared into several patches, the owner comes out of the thickest. If that's
+  too high to step from, the crane lets him down.

@@ -13,7 +13,7 @@ const ground = 6
 // Where the stage begins in the picture, when the house is in the middle lot.
 const lot = house_width - house_back
 
-// The foot of the largest patch of door, since a hazard may have smeared some of it elsewhere.
+// The foot of the thickest patch of door, since a hazard may have smeared some of it elsewhere.
 pub fn doorstep(clay: Clay) -> Spot {
   door = clay.spots().filter(spot => is_door(clay, spot))
   var step = door.max_by(spot => door.count(other => other.distance(spot) < 2.5))
