@@ -28,7 +28,7 @@ Build it with `stet build`. It wants a terminal of at least 80 by 24, with 24-bi
 | `home` | the trip ends |
 
 Each hazard works on the shape that the last one left, and may come any number of times. A trip of
-five takes about a minute and three quarters, and its last line says how to see it again.
+five takes about two minutes, and its last line says how to see it again.
 
 `--pauses 50` halves the pauses, and `--pauses 0` leaves them out, as a pipe does by default.
 `--plain`, or setting `NO_COLOR`, draws in ASCII.
