@@ -2,7 +2,8 @@
 // whatever a hazard does.
 import ./plan { Part, Spot, area, as_built, spot_at }
 
-pub data Lump { part: Part, is_dented: Bool = false, is_streaked: Bool = false }
+// `id` tells a lump from all of the others. It's the index of the spot where the lump was built.
+pub data Lump { id: u16, part: Part, is_dented: Bool = false, is_streaked: Bool = false }
 
 pub type Clay { pub readonly cells: List<Lump?>, pub readonly roadside: List<Lump> }
   claim @cells.size == area
@@ -11,37 +12,74 @@ pub type Clay { pub readonly cells: List<Lump?>, pub readonly roadside: List<Lum
     @cells.count(cell => is_of(cell, part)) + @roadside.count(lump => lump.part == part)
       == as_built.count(built => built == part)
   }
+  // Each lump that set off is in exactly one place, in its own color, and there are no others.
+  claim every id: u16, part: Part {
+    @cells.count(cell => is_lump(cell, id, part)) + @roadside.count(lump => is_lump(lump, id, part))
+      == Int(id < area and as_built[id] == part)
+  }
   // No clay gets into the bed, and the walls around it never open.
   claim every index in 0..area {
     if spot_at(index).is_in_bedroom() { (@cells[index] is none) == spot_at(index).is_in_bed() }
   }
   // The whole door stays on the house.
-  claim every lump in @roadside { not lump.part.is_door() }
-  // What has come off stays where it is.
-  claim every method { @roadside.size >= (old @roadside).size }
-  claim every method { @roadside[..(old @roadside).size] == old @roadside }
-  // No dent or streak is ever smoothed away.
-  claim every method { @dent_count() >= (old self).dent_count() }
-  claim every method { @streak_count() >= (old self).streak_count() }
+  claim every lump in @roadside { lump.part is not :door and lump.part is not :knob }
+  claim every method { @comes_from(old self) }
+
+// What had come off is still where it fell, and each lump has every mark that it had.
+pub spec fn Clay.comes_from(self, earlier: Clay) -> Bool {
+  earlier.roadside.is_prefix_of(@roadside)
+    and (every id: u16 {
+      if earlier.has_dent_on(id) { @has_dent_on(id) }
+    })
+    and (every id: u16 {
+      if earlier.has_streak_on(id) { @has_streak_on(id) }
+    })
+}
 
 spec fn is_of(cell: Lump?, part: Part) -> Bool { cell is some(lump) and lump.part == part }
 
-spec fn Clay.dent_count(self) -> Int {
-  @cells.count(cell => cell is some(lump) and lump.is_dented)
-    + @roadside.count(lump => lump.is_dented)
+spec fn is_lump(cell: Lump?, id: u16, part: Part) -> Bool {
+  cell is some(lump) and lump.id == id and lump.part == part
 }
 
-spec fn Clay.streak_count(self) -> Int {
-  @cells.count(cell => cell is some(lump) and lump.is_streaked)
-    + @roadside.count(lump => lump.is_streaked)
+spec fn Clay.has_dent_on(self, id: u16) -> Bool {
+  @cells.count(cell => cell is some(lump) and lump.id == id and lump.is_dented)
+      + @roadside.count(lump => lump.id == id and lump.is_dented)
+    > 0
+}
+
+spec fn Clay.has_streak_on(self, id: u16) -> Bool {
+  @cells.count(cell => cell is some(lump) and lump.id == id and lump.is_streaked)
+      + @roadside.count(lump => lump.id == id and lump.is_streaked)
+    > 0
 }
 
 fn fresh_lumps(parts: [Part?]) -> List<Lump?> {
+  require parts.size <= area
+  claim result.size == parts.size
   claim every part: Part {
     result.count(cell => is_of(cell, part)) == parts.count(built => built == part)
   }
 
-  parts.map(built => built.map(part => Lump { part }))
+  claim every id: u16, part: Part {
+    result.count(cell => is_lump(cell, id, part)) == Int(id < parts.size and parts[id] == part)
+  }
+
+  var cells = List<Lump?>()
+  for index, built in parts {
+    invariant cells.size == index
+    invariant every part: Part {
+      cells.count(cell => is_of(cell, part)) == parts[..index].count(each => each == part)
+    }
+
+    invariant every id: u16, part: Part {
+      cells.count(cell => is_lump(cell, id, part)) == Int(id < index and parts[id] == part)
+    }
+
+    cells.push(built.map(part => Lump { id: u16(index), part }))
+  }
+
+  cells
 }
 
 fn has_bedroom(cells: [Lump?]) -> Bool {
@@ -74,6 +112,12 @@ pub fn Clay.spots(self) -> List<Spot> {
 // Exchanges what's at two spots, either of which may be empty.
 pub fn Clay.swap(edit self, a: Spot, b: Spot) {
   require a.is_soft(), b.is_soft()
+  claim @at(a) == (old self).at(b) and @at(b) == (old self).at(a)
+  claim every other: Spot {
+    if other != a and other != b { @at(other) == (old self).at(other) }
+  }
+
+  claim @roadside == old @roadside
 
   @cells.swap(a.index(), b.index())
 }
@@ -81,6 +125,11 @@ pub fn Clay.swap(edit self, a: Spot, b: Spot) {
 // Moves the lump at this spot to the roadside, unless it's a piece of the door.
 pub fn Clay.shed(edit self, spot: Spot) {
   require spot.is_soft()
+  claim if (old self).at(spot) is some(lump) and not lump.part.is_door() {
+    @cells == (old @cells).with_item_at(spot.index(), none) and @roadside == old @roadside + [lump]
+  } else {
+    self == old self
+  }
 
   lump = @cells[spot.index()] else return
   if lump.part.is_door() { return }
@@ -90,12 +139,26 @@ pub fn Clay.shed(edit self, spot: Spot) {
 
 // Dents the lump at this spot, if there is one.
 pub fn Clay.dent(edit self, spot: Spot) {
+  claim @at(spot) == (old self).at(spot).map(lump => Lump { ..lump, is_dented: true })
+  claim every other: Spot {
+    if other != spot { @at(other) == (old self).at(other) }
+  }
+
+  claim @roadside == old @roadside
+
   lump = @at(spot) else return
   @cells[spot.index()] = Lump { ..lump, is_dented: true }
 }
 
 // Stains the lump at this spot yellow, if there is one.
 pub fn Clay.streak(edit self, spot: Spot) {
+  claim @at(spot) == (old self).at(spot).map(lump => Lump { ..lump, is_streaked: true })
+  claim every other: Spot {
+    if other != spot { @at(other) == (old self).at(other) }
+  }
+
+  claim @roadside == old @roadside
+
   lump = @at(spot) else return
   @cells[spot.index()] = Lump { ..lump, is_streaked: true }
 }

@@ -7,7 +7,7 @@ test "a dent and a streak travel with their lump, even to the roadside" {
   clay.dent(eave)
   clay.streak(eave)
   clay.swap(eave, air)
-  marked = Lump { part: :roof, is_dented: true, is_streaked: true }
+  marked = Lump { id: u16(eave.index()), part: :roof, is_dented: true, is_streaked: true }
   expect clay.at(eave) is none
   expect clay.at(air) == marked
 
@@ -19,7 +19,7 @@ test "a dent and a streak travel with their lump, even to the roadside" {
 test "the door doesn't come off" {
   var clay = Clay.new()
   clay.shed(knob)
-  expect clay.at(knob) == Lump { part: :knob }
+  expect clay.at(knob) == Lump { id: u16(knob.index()), part: :knob }
   expect clay.roadside.is_empty()
 }
 

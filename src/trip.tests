@@ -1,5 +1,5 @@
 import ./helpers { after }
-import ./plan { Part, Spot }
+import ./plan { Spot }
 
 fn all_lumps(clay: Clay) -> List<Lump> { clay.cells.filter_map(cell => cell) + clay.roadside }
 
@@ -16,6 +16,18 @@ fn joined_count(clay: Clay) -> Int {
   size
 }
 
+// Each lump is still there, once, with every mark that it had.
+fn expect_same_lumps(before: Clay, now: Clay) {
+  old_lumps = all_lumps(before).sorted_by(lump => lump.id)
+  lumps = all_lumps(now).sorted_by(lump => lump.id)
+  expect lumps.size == old_lumps.size
+  for at, was in old_lumps {
+    expect lumps[at].id == was.id and lumps[at].part == was.part
+    expect lumps[at].is_dented or not was.is_dented
+    expect lumps[at].is_streaked or not was.is_streaked
+  }
+}
+
 fn expect_tidy(frame: Frame) {
   lines = frame.text(:plain).split('\n').list()
   expect lines.size == 23 and lines.all(line => line.size <= 78)
@@ -28,12 +40,7 @@ fn expect_rules_hold(seed: Int, route: [Hazard]) {
   for hazard in route {
     (before, warmth) = (trip.clay, trip.shot.warmth)
     frames.append(trip.meet(hazard))
-    (old_lumps, lumps) = (all_lumps(before), all_lumps(trip.clay))
-    for part in Part.all {
-      expect lumps.count(lump => lump.part == part) == old_lumps.count(lump => lump.part == part)
-    }
-
-    expect lumps.count(lump => lump.is_dented) >= old_lumps.count(lump => lump.is_dented)
+    expect_same_lumps(before, trip.clay)
     expect trip.clay.roadside[..before.roadside.size] == before.roadside
     expect joined_count(trip.clay) == trip.clay.spots().size
     expect trip.clay.spots().all(spot => not spot.is_in_cab())
