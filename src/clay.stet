@@ -21,6 +21,10 @@ pub type Clay { pub readonly cells: List<Lump?>, pub readonly roadside: List<Lum
   claim every index in 0..area {
     if spot_at(index).is_in_bedroom() { (@cells[index] is none) == spot_at(index).is_in_bed() }
   }
+  // No clay gets into the driver's cab.
+  claim every index in 0..area {
+    if spot_at(index).is_in_cab() { @cells[index] is none }
+  }
   // The whole door stays on the house.
   claim every lump in @roadside { lump.part is not :door and lump.part is not :knob }
   claim every method { @comes_from(old self) }
@@ -57,6 +61,10 @@ spec fn Clay.has_streak_on(self, id: u16) -> Bool {
 fn fresh_lumps(parts: [Part?]) -> List<Lump?> {
   require parts.size <= area
   claim result.size == parts.size
+  claim every index, cell in result {
+    cell == parts[index].map(part => Lump { id: u16(index), part })
+  }
+
   claim every part: Part {
     result.count(cell => is_of(cell, part)) == parts.count(built => built == part)
   }
@@ -68,6 +76,7 @@ fn fresh_lumps(parts: [Part?]) -> List<Lump?> {
   var cells = List<Lump?>()
   for index, built in parts {
     invariant cells.size == index
+    invariant every at, cell in cells { cell == parts[at].map(part => Lump { id: u16(at), part }) }
     invariant every part: Part {
       cells.count(cell => is_of(cell, part)) == parts[..index].count(each => each == part)
     }
@@ -82,17 +91,21 @@ fn fresh_lumps(parts: [Part?]) -> List<Lump?> {
   cells
 }
 
-fn has_bedroom(cells: [Lump?]) -> Bool {
-  cells.size == area and every index in 0..area {
-    not spot_at(index).is_in_bedroom() or (cells[index] is none) == spot_at(index).is_in_bed()
-  }
-}
-
 // The neat house, before the trip.
 pub fn Clay.new() -> Clay {
-  cells = fresh_lumps(as_built)
-  if not has_bedroom(cells) { panic("the drawing's bedroom isn't where the plan says") }
-  Clay { cells, roadside: [] }
+  claim result.roadside.is_empty()
+  claim every index, cell in result.cells {
+    cell == as_built[index].map(part => Lump { id: u16(index), part })
+  }
+
+  Clay { cells: fresh_lumps(as_built), roadside: [] }
+}
+
+// The same rule from the sleeper's side: his bed is clear, and no gap touches it, even at a corner.
+pub proof fn sleeper_is_walled_in(clay: Clay, spot: Spot, right: Int, up: Int) {
+  require spot.is_in_bed(), -1 <= right <= 1, -1 <= up <= 1
+  claim clay.at(spot) is none
+  claim spot.moved(right, up).is_in_bed() or clay.at(spot.moved(right, up)) is not none
 }
 
 pub fn Clay.at(self, spot: Spot) -> Lump? {

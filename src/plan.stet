@@ -94,5 +94,17 @@ fn drawn_at(spot: Spot) -> Part? {
   Part.all.first_where(part => part.letter == letter)
 }
 
-// What was at each spot, by its index, before the trip.
-pub const as_built: List<Part?> = List.filled_by(area, index => drawn_at(spot_at(index)))
+// A house that has its bedroom where the plan says, and that stays out of the cab.
+pub type Drawing = List<Part?>
+  where it.size == area and every index, part in it { may_hold(spot_at(index), part) }
+
+fn may_hold(spot: Spot, part: Part?) -> Bool {
+  if spot.is_in_bedroom() {
+    (part is none) == spot.is_in_bed()
+  } else {
+    part is none or not spot.is_in_cab()
+  }
+}
+
+// What was at each spot, by its index, before the trip. A drawing that doesn't fit stops the build.
+pub const as_built: Drawing = List.filled_by(area, index => drawn_at(spot_at(index)))
