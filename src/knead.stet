@@ -31,6 +31,8 @@ pub fn noun_for(clay: Clay, lumps: [Spot]) -> Text {
 
 // Moves each lump in `from` to the matching spot in `to`, which is empty or is itself in `from`.
 fn carry(edit clay: Clay, from: [Spot], to: [Spot]) {
+  claim clay.comes_from(old clay)
+
   var now = copy from
   for lump, goal in to {
     if now.find(goal) is some(in_the_way) { now[in_the_way] = now[lump] }
@@ -51,6 +53,8 @@ fn places_in(shape: [Spot], lumps: [Spot]) -> List<Spot> {
 // Presses these lumps into a new shape. `mold` is lowest where the clay most wants to be. The shape
 // grows outward from the rest of the house, so it's always stuck to it.
 pub fn pour(edit clay: Clay, lumps: [Spot], mold: fn(Spot) -> F64) {
+  claim clay.comes_from(old clay)
+
   moving = Set.of(lumps)
   var shape = List<Spot>(), seen = Set.of([plan.footing]), edge = Heap<(F64, Spot)>()
   edge.push((0.0, plan.footing), (a, b) => a.0 < b.0)
@@ -71,6 +75,8 @@ pub fn pour(edit clay: Clay, lumps: [Spot], mold: fn(Spot) -> F64) {
 // Sends each of these lumps to its own goal, or to the nearest free spot if that's taken. What's
 // pushed off the stage comes off.
 pub fn shove(edit clay: Clay, lumps: [Spot], goal: fn(Spot) -> Spot) {
+  claim clay.comes_from(old clay)
+
   for spot in lumps {
     if not goal(spot).is_on_stage() { clay.shed(spot) }
   }
@@ -107,11 +113,15 @@ pub fn shove(edit clay: Clay, lumps: [Spot], goal: fn(Spot) -> Spot) {
 
 // Knocks off the lumps that are nearest to a spot.
 pub fn crumble(edit clay: Clay, near: Spot, count: Size) {
+  claim clay.comes_from(old clay)
+
   lumps = pick(clay, spot => not is_door(clay, spot)).sorted_by(spot => spot.distance(near))
   for spot in lumps.first_items(count) { clay.shed(spot) }
 }
 
 pub fn bruise(edit clay: Clay, test: fn(Spot) -> Bool) {
+  claim clay.comes_from(old clay)
+
   for spot in clay.spots() {
     if test(spot) { clay.dent(spot) }
   }
@@ -163,6 +173,8 @@ const largest_crumb = 8
 
 // Leaves the house in one piece. Loose crumbs fall off, and anything larger hangs on by a string.
 pub fn settle(edit clay: Clay) {
+  claim clay.comes_from(old clay)
+
   loop {
     house = piece_at(clay, plan.footing)
     loose = clay.spots().first_where(spot => not house.has(spot)) else return

@@ -2,6 +2,7 @@
 import ./clay { Clay }
 import ./knead
 import ./paints { Prop }
+import ./plan { Spot }
 
 // All that goes into a frame on the road, apart from the clay.
 pub data Beat {
@@ -14,12 +15,40 @@ pub data Beat {
   drive: Int = 0,           // how far the truck goes before the next frame
 }
 
-// Each beat is kept with the clay as it was then.
-pub type Scene { pub clay: Clay, pub readonly beats: List<(Clay, Beat)> }
+// Each beat is kept with the clay as it was then. A hazard can only change the clay by the methods
+// below, so it keeps these rules with no proof of its own.
+pub type Scene {
+  pub readonly start: Clay,
+  pub readonly clay: Clay,
+  pub readonly beats: List<(Clay, Beat)>,
+}
+  claim @clay.comes_from(@start)
+  claim every at in 0..@beats.size {
+    @beats[at].0.comes_from(@start) and @clay.comes_from(@beats[at].0)
+  }
+  claim every at in 1..@beats.size { @beats[at].0.comes_from(@beats[at - 1].0) }
 
-pub fn Scene.new(clay: Clay) -> Scene { Scene { clay, beats: [] } }
+pub fn Scene.new(clay: Clay) -> Scene { Scene { start: clay, clay, beats: [] } }
 
 pub fn Scene.show(edit self, beat: Beat) {
   knead.settle(edit @clay)
   @beats.push((@clay, beat))
 }
+
+// Each of these is described where it's defined, in knead or clay.
+
+pub fn Scene.pour(edit self, lumps: [Spot], mold: fn(Spot) -> F64) {
+  knead.pour(edit @clay, lumps, mold)
+}
+
+pub fn Scene.shove(edit self, lumps: [Spot], goal: fn(Spot) -> Spot) {
+  knead.shove(edit @clay, lumps, goal)
+}
+
+pub fn Scene.crumble(edit self, near: Spot, count: Size) { knead.crumble(edit @clay, near, count) }
+
+pub fn Scene.bruise(edit self, test: fn(Spot) -> Bool) { knead.bruise(edit @clay, test) }
+
+pub fn Scene.shed(edit self, spot: Spot) { @clay.shed(spot) }
+
+pub fn Scene.streak(edit self, spot: Spot) { @clay.streak(spot) }

@@ -1,6 +1,6 @@
 // A low bridge scrapes off whatever is on top, which springs back as a quiff.
 import ../clay { Clay }
-import ../knead { barred, blob, bruise, crumble, noun_for, pick, pour, stroke }
+import ../knead { barred, blob, noun_for, pick, stroke }
 import ../paints { Prop }
 import ../plan { Spot }
 import ../scene { Beat, Scene }
@@ -57,7 +57,7 @@ pub fn play(edit scene: Scene) {
 
   victim = noun_for(scene.clay, top)
   ploughed = top.filter(spot => spot.x >= 29)
-  pour(edit scene.clay, ploughed, spot => {
+  scene.pour(ploughed, spot => {
     blob(Spot { x: 28, y: clearance + 2 }, 1.0, 1.0, spot)
       + barred(spot.x >= 29 or spot.y < clearance)
   })
@@ -65,14 +65,14 @@ pub fn play(edit scene: Scene) {
   scene.show(under(29, clearance, Beat { caption: "Thup.", pause: 900ms, drive: 11 }))
 
   smear = [(17, clearance + 1, 3.0), (10, clearance + 2, 2.6), (1, clearance + 2, 1.0)]
-  pour(edit scene.clay, pick(scene.clay, spot => spot.y >= clearance), spot => {
+  scene.pour(pick(scene.clay, spot => spot.y >= clearance), spot => {
     stroke(smear, spot) + barred(spot.x >= 18 or spot.y < clearance)
   })
 
-  bruise(edit scene.clay, spot => spot.y == clearance - 1 and spot.x >= 18)
+  scene.bruise(spot => spot.y == clearance - 1 and spot.x >= 18)
   scene.show(under(18, clearance, Beat { caption: "Thuuuuuuuuuuuuuup.", pause: 1700ms, drive: 19 }))
 
-  crumble(edit scene.clay, Spot { x: 0, y: clearance + 2 }, top.size / 12)
+  scene.crumble(Spot { x: 0, y: clearance + 2 }, top.size / 12)
   quiff = [
     (34, clearance, 0.8),
     (26, clearance, 2.6),
@@ -82,7 +82,7 @@ pub fn play(edit scene: Scene) {
     (21, clearance + 9, 1.2),
   ]
   smeared = pick(scene.clay, spot => spot.y >= clearance)
-  pour(edit scene.clay, smeared, spot => stroke(quiff, spot))
+  scene.pour(smeared, spot => stroke(quiff, spot))
   scene.show(under(-3, clearance, Beat { caption: "Boing.", pause: 1300ms, sway: 1.5, drive: 8 }))
   scene.show(under(-11, clearance, Beat {
     caption: "The {victim} is now a quiff.\nInside, the owner dreams that he is at the barber's.",

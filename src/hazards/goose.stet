@@ -1,7 +1,7 @@
 // A goose flies straight through the thickest part of the house, and leaves a hole of its own
 // shape.
 import ../clay { Clay }
-import ../knead { bruise, is_door, noun_for }
+import ../knead { is_door, noun_for }
 import ../paints { Prop }
 import ../plan { Spot }
 import ../scene { Beat, Scene }
@@ -73,8 +73,8 @@ pub fn play(edit scene: Scene) {
 
   scene.show(Beat { caption: "Pap.", pause: 1900ms, props: goose(corner, wings_up), drive: 7 })
 
-  for spot in struck { scene.clay.shed(spot) }
-  bruise(edit scene.clay, spot => spot.neighbors().any(next => struck.has(next)))
+  for spot in struck { scene.shed(spot) }
+  scene.bruise(spot => spot.neighbors().any(next => struck.has(next)))
   scene.show(Beat {
     caption: "Honk.",
     pause: 1500ms,

@@ -1,6 +1,5 @@
 // A hay cart brushes past, and leaves a yellow streak on whatever is at its height.
-import ../clay { Clay }
-import ../knead { crumble, pick, shove }
+import ../knead { pick }
 import ../paints { Prop }
 import ../plan { Spot }
 import ../scene { Beat, Scene }
@@ -43,9 +42,9 @@ fn above_streak(row: Int, spot: Spot) -> Int { spot.y - row - max(38 - spot.x, 0
 
 fn is_brushed(row: Int, spot: Spot) -> Bool { above_streak(row, spot).abs() <= 1 }
 
-fn brush(edit clay: Clay, row: Int, from_x: Int) {
-  for spot in clay.spots() {
-    if spot.x >= from_x and is_brushed(row, spot) { clay.streak(spot) }
+fn brush(edit scene: Scene, row: Int, from_x: Int) {
+  for spot in scene.clay.spots() {
+    if spot.x >= from_x and is_brushed(row, spot) { scene.streak(spot) }
   }
 }
 
@@ -61,12 +60,12 @@ pub fn play(edit scene: Scene) {
     drive: 12,
   })
 
-  brush(edit scene.clay, row, 36)
+  brush(edit scene, row, 36)
   scene.show(Beat { caption: "Fffff", pause: 900ms, props: cart(32, row), sway: -1.0, drive: 14 })
 
-  brush(edit scene.clay, row, 0)
+  brush(edit scene, row, 0)
   dragged = pick(scene.clay, spot => row + 2 <= spot.y <= row + 4)
-  shove(edit scene.clay, dragged, spot => spot.moved(if spot.y == row + 3 { -3 } else { -1 }, 0))
+  scene.shove(dragged, spot => spot.moved(if spot.y == row + 3 { -3 } else { -1 }, 0))
   scene.show(Beat {
     caption: "Fffffffffffffffffffft.",
     pause: 1600ms,
@@ -75,7 +74,7 @@ pub fn play(edit scene: Scene) {
     drive: 7,
   })
 
-  crumble(edit scene.clay, Spot { x: 8, y: row + 3 }, 1)
+  scene.crumble(Spot { x: 8, y: row + 3 }, 1)
   scene.show(Beat {
     caption: "The house has a yellow streak. Both drivers wave.\nInside, the owner very nearly sneezes.",
     pause: 3200ms,

@@ -1,7 +1,6 @@
 // A pothole throws the house in the air. It lands squat, and the door, which flew highest, lands
 // last.
-import ../clay { Clay }
-import ../knead { barred, blob, bruise, crumble, is_door, pick, pour, shove }
+import ../knead { barred, blob, is_door, pick }
 import ../paints { Prop }
 import ../plan { Spot }
 import ../scene { Beat, Scene }
@@ -10,21 +9,23 @@ import ../scenery { road_level }
 fn hole(x: Int) -> List<Prop> { [:sprite(x, road_level, ".kkkkkkk.\nkkkkkkkkk\n..kkkkk..")] }
 
 // Sticks the door on top of the house, as it is, a little behind where it was.
-fn toss_door(edit clay: Clay) {
-  door = pick(clay, spot => is_door(clay, spot))
+fn toss_door(edit scene: Scene) {
+  door = pick(scene.clay, spot => is_door(scene.clay, spot))
   foot = door.first() else panic("the door is always on the house")
   middle = door.sum(spot => spot.x) / door.size
   landing = (middle - 5).clamp(22, 32)
-  perch = clay.spots().last_where(spot => (spot.x - landing).abs() <= 1 and not is_door(clay, spot))
+  perch = scene.clay.spots()
+      .last_where(spot => (spot.x - landing).abs() <= 1 and not is_door(scene.clay, spot))
     else panic("the bedroom is below the landing")
-  shove(edit clay, door, spot => spot.moved(landing - middle, perch.y + 1 - foot.y))
+  scene.shove(door, spot => spot.moved(landing - middle, perch.y + 1 - foot.y))
 }
 
 // Three rows from above the bedroom bulge out around the base, and what was on them drops.
-fn slump(edit clay: Clay) {
-  layer = pick(clay, spot => 8 <= spot.y <= 10 and spot.x < 40 and not is_door(clay, spot))
-  pour(edit clay, layer, spot => blob(Spot { x: 27, y: 0 }, 2.2, 1.0, spot) + barred(spot.y >= 8))
-  shove(edit clay, pick(clay, spot => spot.y > 10 and spot.x < 40), spot => spot.moved(0, -3))
+fn slump(edit scene: Scene) {
+  layer =
+    pick(scene.clay, spot => 8 <= spot.y <= 10 and spot.x < 40 and not is_door(scene.clay, spot))
+  scene.pour(layer, spot => blob(Spot { x: 27, y: 0 }, 2.2, 1.0, spot) + barred(spot.y >= 8))
+  scene.shove(pick(scene.clay, spot => spot.y > 10 and spot.x < 40), spot => spot.moved(0, -3))
 }
 
 pub fn play(edit scene: Scene) {
@@ -47,10 +48,10 @@ pub fn play(edit scene: Scene) {
   scene.show(Beat { caption: "BUMP.", pause: 1s, behind: hole(16), jump: 6, sway: -1.5, drive: 3 })
   scene.show(Beat { pause: 1900ms, behind: hole(13), jump: 6, drive: 7 })
 
-  toss_door(edit scene.clay)
-  slump(edit scene.clay)
-  bruise(edit scene.clay, spot => spot.y == 0)
-  crumble(edit scene.clay, Spot { x: 6, y: 0 }, 5)
+  toss_door(edit scene)
+  slump(edit scene)
+  scene.bruise(spot => spot.y == 0)
+  scene.crumble(Spot { x: 6, y: 0 }, 5)
   scene.show(Beat { caption: "Flump.", pause: 1500ms, behind: hole(4), sway: 2.0, drive: 9 })
   scene.show(Beat {
     caption: "It all comes down again, though not in the same order.\nInside, the owner finds the cool side of the pillow.",

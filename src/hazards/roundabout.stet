@@ -1,6 +1,5 @@
 // A roundabout stirs the house around the bed, and wrings out whatever is above it.
-import ../clay { Clay }
-import ../knead { crumble, pick, shove }
+import ../knead { pick }
 import ../paints { Prop }
 import ../plan { Spot }
 import ../scene { Beat, Scene }
@@ -25,11 +24,11 @@ const rings = 11
 
 // Moves the clay in each ring around the bed some of the way along it, from the front over the top.
 // What reaches the end of its ring starts again, so the outline stays and the colors move.
-fn stir(edit clay: Clay) {
+fn stir(edit scene: Scene) {
   for radius in 0..=rings {
-    ring = pick(clay, spot => spot.distance(hub).round() == F64(radius))
+    ring = pick(scene.clay, spot => spot.distance(hub).round() == F64(radius))
       .sorted_by(spot => F64(hub.x - spot.x).atan2(F64(spot.y - hub.y)))
-    shove(edit clay, ring, spot => {
+    scene.shove(ring, spot => {
       at = ring.find(spot) else panic("only the ring is moved")
       ring[(at + ring.size / 5) % ring.size]
     })
@@ -37,8 +36,8 @@ fn stir(edit clay: Clay) {
 }
 
 // Slides the rows above the cab from side to side, into a corkscrew.
-fn wring(edit clay: Clay, reach: F64) {
-  shove(edit clay, pick(clay, spot => spot.y > plan.cab_height), spot => {
+fn wring(edit scene: Scene, reach: F64) {
+  scene.shove(pick(scene.clay, spot => spot.y > plan.cab_height), spot => {
     spot.moved(
       (reach * (F64(spot.y - plan.cab_height) * 0.7).sin()).round().to_int_clamped(-3, 3),
       0,
@@ -54,7 +53,7 @@ pub fn play(edit scene: Scene) {
     drive: 58,
   })
 
-  stir(edit scene.clay)
+  stir(edit scene)
   scene.show(Beat {
     caption: "He misses it.",
     pause: 1500ms,
@@ -63,8 +62,8 @@ pub fn play(edit scene: Scene) {
     drive: 61,
   })
 
-  stir(edit scene.clay)
-  wring(edit scene.clay, 1.2)
+  stir(edit scene)
+  wring(edit scene, 1.2)
   scene.show(Beat {
     caption: "He misses it again.",
     pause: 1700ms,
@@ -73,8 +72,8 @@ pub fn play(edit scene: Scene) {
     drive: 62,
   })
 
-  wring(edit scene.clay, 1.6)
-  crumble(edit scene.clay, Spot { x: 4, y: 16 }, 4)
+  wring(edit scene, 1.6)
+  scene.crumble(Spot { x: 4, y: 16 }, 4)
   scene.show(Beat { pause: 1700ms, behind: signpost(3), sway: -2.0, drive: 9 })
   scene.show(Beat {
     caption: "Everything has gone around but the bed.\nInside, the owner dreams of being stirred into tea.",

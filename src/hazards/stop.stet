@@ -1,5 +1,5 @@
 // The truck stops hard for a duck, and the front of the house carries on over the cab.
-import ../knead { bruise, crumble, is_door, noun_for, pick, pour, shove, stroke }
+import ../knead { is_door, noun_for, pick, stroke }
 import ../paints { Prop }
 import ../plan { Spot }
 import ../scene { Beat, Scene }
@@ -28,11 +28,7 @@ pub fn play(edit scene: Scene) {
 
   scene.show(Beat { caption: "A duck.", pause: 1300ms, props: duck_at(71), sway: -2.0, drive: 7 })
 
-  shove(
-    edit scene.clay,
-    pick(scene.clay, spot => spot.y >= 8),
-    spot => spot.moved((spot.y - 6) / 3, 0),
-  )
+  scene.shove(pick(scene.clay, spot => spot.y >= 8), spot => spot.moved((spot.y - 6) / 3, 0))
   nearest = pick(scene.clay, spot => spot.x < plan.cab_back)
     .sorted_by(spot => spot.distance(Spot { x: plan.cab_back + 2, y: 4 }))
   front = nearest.first_items(thrown_lumps)
@@ -43,13 +39,13 @@ pub fn play(edit scene: Scene) {
     nearest.filter(spot => if is_door(scene.clay, spot) { takes_door } else { front.has(spot) })
   victim = noun_for(scene.clay, thrown)
   reach = [(37, 7, 2.0), (42, 9, 2.0), (48, 10, 2.2)]
-  pour(edit scene.clay, thrown, spot => stroke(reach, spot))
+  scene.pour(thrown, spot => stroke(reach, spot))
   scene.show(Beat { caption: "The truck stops.", pause: 1100ms, props: duck_at(64), sway: 2.0 })
 
   stretch = [(36, 7, 1.8), (43, 8, 1.4), (52, 8, 1.5), (56, 7, 1.6), (58, 5, 1.6)]
   flying = pick(scene.clay, spot => spot.x >= 38 and spot.y >= 5 and stroke(reach, spot) < 1.8)
-  pour(edit scene.clay, flying, spot => stroke(stretch, spot))
-  bruise(edit scene.clay, spot => spot.y == plan.cab_height and plan.cab_back <= spot.x < 47)
+  scene.pour(flying, spot => stroke(stretch, spot))
+  scene.bruise(spot => spot.y == plan.cab_height and plan.cab_back <= spot.x < 47)
   scene.show(Beat {
     caption: "The truck stops.\nThe {victim} does not.",
     pause: 2200ms,
@@ -59,7 +55,7 @@ pub fn play(edit scene: Scene) {
 
   scene.show(Beat { pause: 1800ms, props: duck_at(66) })
 
-  crumble(edit scene.clay, Spot { x: 61, y: 2 }, 2)
+  scene.crumble(Spot { x: 61, y: 2 }, 2)
   scene.show(Beat {
     caption: "The duck goes on its way. The driver will finish the trip in the shade.\nInside, the owner dreams of a diving board.",
     pause: 3400ms,

@@ -1,7 +1,6 @@
 // A thumb comes out of the sky, and presses on whatever sticks up the most.
 import ../canvas
-import ../clay { Clay }
-import ../knead { barred, blob, bruise, crumble, noun_for, pick, pour, summit }
+import ../knead { barred, blob, noun_for, pick, summit }
 import ../paints { Prop }
 import ../plan { Spot }
 import ../scene { Beat, Scene }
@@ -30,8 +29,8 @@ fn is_under_thumb(tip: Spot, spot: Spot) -> Bool {
 }
 
 // What's under the thumb wells up on both sides of it.
-fn press(edit clay: Clay, tip: Spot) {
-  pour(edit clay, pick(clay, spot => is_under_thumb(tip, spot)), spot => {
+fn press(edit scene: Scene, tip: Spot) {
+  scene.pour(pick(scene.clay, spot => is_under_thumb(tip, spot)), spot => {
     blob(tip.moved(0, 4), 1.0, 1.2, spot) + barred(is_under_thumb(tip, spot))
   })
 }
@@ -50,14 +49,14 @@ pub fn play(edit scene: Scene) {
     props: thumb(Spot { x: peak.x, y: max(peak.y + 2, 24) }),
   })
 
-  press(edit scene.clay, halfway)
+  press(edit scene, halfway)
   scene.show(Beat { caption: "It seems to be trying to help.", pause: 2s, props: thumb(halfway) })
 
-  press(edit scene.clay, bottom)
-  bruise(edit scene.clay, spot => is_under_thumb(bottom.moved(0, -2), spot))
+  press(edit scene, bottom)
+  scene.bruise(spot => is_under_thumb(bottom.moved(0, -2), spot))
   scene.show(Beat { pause: 2s, props: thumb(bottom) })
 
-  crumble(edit scene.clay, bottom.moved(0, 6), 3)
+  scene.crumble(bottom.moved(0, 6), 3)
   scene.show(Beat {
     caption: "It has another look at the {victim}, and leaves. Nobody brings it up.\nInside, the owner dreams that he is made of something.",
     pause: 3600ms,

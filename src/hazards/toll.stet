@@ -1,7 +1,6 @@
 // A toll booth squeezes one end of the ground floor, which has nowhere to go but upstairs.
 import math { pi }
-import ../clay { Clay }
-import ../knead { barred, blob, bruise, crumble, noun_for, pick, pour, shove }
+import ../knead { barred, blob, noun_for, pick }
 import ../paints { Prop }
 import ../plan { Spot }
 import ../scene { Beat, Scene }
@@ -35,10 +34,10 @@ fn booths(back: Int, front: Int) -> List<Prop> {
 }
 
 // Pushes lumps in under the upper floor, which rises to make room for them.
-fn send_upstairs(edit clay: Clay, lumps: [Spot], middle: Int) {
+fn send_upstairs(edit scene: Scene, lumps: [Spot], middle: Int) {
   radius = 5.0
   rise = F64(lumps.size) / (pi / 2.0 * radius)
-  shove(edit clay, pick(clay, spot => spot.y >= booth_height), spot => {
+  scene.shove(pick(scene.clay, spot => spot.y >= booth_height), spot => {
     across = F64(spot.x - middle) / (radius + 1.0)
     spot.moved(
       0,
@@ -46,7 +45,7 @@ fn send_upstairs(edit clay: Clay, lumps: [Spot], middle: Int) {
     )
   })
 
-  pour(edit clay, lumps, spot => {
+  scene.pour(lumps, spot => {
     blob(Spot { x: middle, y: booth_height }, radius, rise + 1.0, spot)
       + barred(spot.y < booth_height)
   })
@@ -61,14 +60,14 @@ pub fn play(edit scene: Scene) {
   })
 
   jutting = pick(scene.clay, spot => spot.y < booth_height and 39 <= spot.x < plan.cab_back)
-  pour(edit scene.clay, jutting, spot => {
+  scene.pour(jutting, spot => {
     blob(Spot { x: 37, y: 4 }, 1.0, 2.5, spot) + barred(spot.x >= 39 and spot.y < booth_height)
   })
 
   back_rooms = pick(scene.clay, spot => spot.y < booth_height and spot.x < plan.bed.x)
   front_rooms = pick(scene.clay, spot => spot.y < booth_height and plan.bed.x < spot.x < 39)
   back = back_rooms.map(spot => spot.x).min() else 23
-  bruise(edit scene.clay, spot => spot.y < booth_height and (spot.x <= back or spot.x == 38))
+  scene.bruise(spot => spot.y < booth_height and (spot.x <= back or spot.x == 38))
   scene.show(Beat {
     caption: "Eeeeeeerk.",
     pause: 1300ms,
@@ -89,7 +88,7 @@ pub fn play(edit scene: Scene) {
   takes_back = back_rooms.size >= 14
   squeezed = if takes_back { back_rooms } else { front_rooms }
   victim = noun_for(scene.clay, squeezed)
-  send_upstairs(edit scene.clay, squeezed, if takes_back { 23 } else { 32 })
+  send_upstairs(edit scene, squeezed, if takes_back { 23 } else { 32 })
   scene.show(Beat {
     caption: "Ploop.",
     pause: 1600ms,
@@ -97,7 +96,7 @@ pub fn play(edit scene: Scene) {
     drive: 26,
   })
 
-  crumble(edit scene.clay, Spot { x: 40, y: 0 }, 3)
+  scene.crumble(Spot { x: 40, y: 0 }, 3)
   news = if squeezed.is_empty() {
     "It was only the mirrors."
   } else {
