@@ -1,4 +1,5 @@
 // Everything that can happen to a house on a highway.
+import ./clay { Clay }
 import ./hazards/bridge
 import ./hazards/toll
 import ./hazards/stop
@@ -20,7 +21,11 @@ pub table Hazard | title: Str {
   thumb          | "thumb"
 }
 
-pub fn Hazard.play(self, edit scene: Scene) {
+// What this hazard does to this clay. Nothing else, such as the seed, has any say in it.
+pub fn Hazard.scene(self, clay: Clay) -> Scene {
+  claim result.start == clay
+
+  var scene = Scene.new(clay)
   match self {
     :bridge => bridge.play(edit scene)
     :toll => toll.play(edit scene)
@@ -31,4 +36,6 @@ pub fn Hazard.play(self, edit scene: Scene) {
     :goose => goose.play(edit scene)
     :thumb => thumb.play(edit scene)
   }
+
+  scene
 }

@@ -1,4 +1,3 @@
-import ./clay { Clay }
 import ./helpers { after }
 import ./plan { Part, Spot }
 

@@ -82,6 +82,9 @@ fn run(projector: Projector, seed: Int, steps: [Step]) {
 }
 
 fn main() -> u8 {
+  // There's one trip, so its house is never swapped for a fresh one.
+  claim Trip.new.calls.size <= 1
+
   options = cli.read<Options>("wide-load") catch e { return cli.report(e) }
   steps = route.parse(options.hazards.join(" ")) catch e {
     return cli.report(cli.invalid("wide-load", e.text()))

@@ -30,6 +30,11 @@ pub type Scene {
 
 pub fn Scene.new(clay: Clay) -> Scene { Scene { start: clay, clay, beats: [] } }
 
+// The clay as it was last seen, after this many beats.
+pub spec fn Scene.clay_after(self, count: Int) -> Clay {
+  if 0 < count <= @beats.size { @beats[count - 1].0 } else { @start }
+}
+
 pub fn Scene.show(edit self, beat: Beat) {
   knead.settle(edit @clay)
   @beats.push((@clay, beat))

@@ -6,15 +6,21 @@ import ./frame { Frame }
 import ./hazard { Hazard }
 import ./house
 import ./paints { Shot, draw_props }
-import ./scene { Beat, Scene }
+import ./scene { Beat }
 import ./scenery { deck_level }
 
 // A run of the roadside's lumps that came off together, and how far along the road that was.
 data Spill { hazard: Hazard, from: Int, to: Int, distance: Int }
 
-pub type Trip { pub readonly clay: Clay, shot: Shot, spills: List<Spill> }
+// It's unique, so that nobody can keep a copy and go back to it.
+pub unique type Trip { pub readonly clay: Clay, shot: Shot, spills: List<Spill> }
+  // The same clay is carried all the way, and only a hazard changes it.
+  claim every method { @clay.comes_from(old @clay) }
+  claim every method except [meet, carry_on] { @clay == old @clay }
 
 pub fn Trip.new(seed: Int) -> Trip {
+  claim result.clay == Clay.new()
+
   Trip { clay: Clay.new(), shot: Shot { seed, number: 0, distance: 0, warmth: 0.0 }, spills: [] }
 }
 
@@ -71,17 +77,32 @@ pub fn Trip.set_off(edit self) -> List<Frame> {
   beats.map(beat => @film(beat))
 }
 
-pub fn Trip.meet(edit self, hazard: Hazard) -> List<Frame> {
-  var action = Scene.new(@clay), frames = List<Frame>()
-  shed_before = @clay.roadside.size
-  hazard.play(edit action)
-  for (clay, beat) in action.beats {
-    from = @clay.roadside.size
-    @clay = clay
-    if clay.roadside.size > from {
-      @spills.push(Spill { hazard, from, to: clay.roadside.size, distance: @shot.distance })
-    }
+// Goes on with the clay as a hazard has left it, and notes where anything came off.
+fn Trip.carry_on(edit self, clay: Clay, hazard: Hazard) {
+  proved require clay.comes_from(@clay)
+  claim @clay == clay
 
+  from = @clay.roadside.size
+  @clay = clay
+  if clay.roadside.size > from {
+    @spills.push(Spill { hazard, from, to: clay.roadside.size, distance: @shot.distance })
+  }
+}
+
+pub fn Trip.meet(edit self, hazard: Hazard) -> List<Frame> {
+  // The hazard works on the shape that the last one left, and leaves its own for the next.
+  claim last Hazard.scene(met, _) returned played
+    and met == hazard
+    and played.start == old @clay
+    and @clay == played.clay_after(played.beats.size)
+
+  action = hazard.scene(@clay)
+  shed_before = @clay.roadside.size
+  var frames = List<Frame>()
+  for at, (clay, beat) in action.beats {
+    invariant @clay == action.clay_after(at)
+
+    @carry_on(clay, hazard)
     frames.push(@film(beat))
   }
 
