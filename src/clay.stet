@@ -40,6 +40,28 @@ pub spec fn Clay.comes_from(self, earlier: Clay) -> Bool {
     })
 }
 
+// Any group that has the footing, and each lump that's beside one of its own, is the whole house.
+pub spec fn Clay.is_one_piece(self) -> Bool {
+  every group: Set<Spot> {
+    if group.has(plan.footing) and @is_cut_off(group) {
+      every spot: Spot {
+        if @at(spot) is not none { group.has(spot) }
+      }
+    }
+  }
+}
+
+// No lump outside the group shares a side with a spot in it.
+pub spec fn Clay.is_cut_off(self, group: Set<Spot>) -> Bool {
+  every inside: Spot, other: Spot {
+    if group.has(inside)
+        and @at(other) is not none
+        and (inside.x - other.x).abs() + (inside.y - other.y).abs() == 1 {
+      group.has(other)
+    }
+  }
+}
+
 spec fn is_of(cell: Lump?, part: Part) -> Bool { cell is some(lump) and lump.part == part }
 
 spec fn is_lump(cell: Lump?, id: u16, part: Part) -> Bool {
@@ -114,8 +136,14 @@ pub fn Clay.at(self, spot: Spot) -> Lump? {
 
 // Where the house's lumps are, from the bottom row up.
 pub fn Clay.spots(self) -> List<Spot> {
+  claim every spot: Spot { result.has(spot) == (@at(spot) is not none) }
+
   var spots = List<Spot>()
   for index, cell in @cells {
+    invariant every spot: Spot {
+      spots.has(spot) == (@at(spot) is not none and spot.index() < index)
+    }
+
     if cell is not none { spots.push(spot_at(index)) }
   }
 

@@ -156,8 +156,21 @@ pub fn barred(is_barred: Bool) -> F64 {
 
 // All of the lumps that are joined to this one, side to side.
 fn piece_at(clay: Clay, start: Spot) -> Set<Spot> {
+  claim every group: Set<Spot> {
+    if group.has(start) and clay.is_cut_off(group) {
+      every spot in result { group.has(spot) }
+    }
+  }
+
   var piece = Set.of([start]), waiting: List<Spot> = [start]
   while waiting.pop() is some(spot) {
+    invariant every each in waiting { piece.has(each) }
+    invariant every group: Set<Spot> {
+      if group.has(start) and clay.is_cut_off(group) {
+        every each in piece { group.has(each) }
+      }
+    }
+
     for next in spot.neighbors() {
       if clay.at(next) is not none and not piece.has(next) {
         piece.add(next)
@@ -173,6 +186,7 @@ const largest_crumb = 8
 
 // Leaves the house in one piece. Loose crumbs fall off, and anything larger hangs on by a string.
 pub fn settle(edit clay: Clay) {
+  claim clay.is_one_piece()
   claim clay.comes_from(old clay)
 
   loop {

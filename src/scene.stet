@@ -27,6 +27,7 @@ pub type Scene {
     @beats[at].0.comes_from(@start) and @clay.comes_from(@beats[at].0)
   }
   claim every at in 1..@beats.size { @beats[at].0.comes_from(@beats[at - 1].0) }
+  claim every at in 0..@beats.size { @beats[at].0.is_one_piece() }
 
 pub fn Scene.new(clay: Clay) -> Scene { Scene { start: clay, clay, beats: [] } }
 

@@ -17,6 +17,9 @@ pub unique type Trip { pub readonly clay: Clay, shot: Shot, spills: List<Spill> 
   // The same clay is carried all the way, and only a hazard changes it.
   claim every method { @clay.comes_from(old @clay) }
   claim every method except [meet, carry_on] { @clay == old @clay }
+  claim every method {
+    if (old @clay).is_one_piece() { @clay.is_one_piece() }
+  }
 
 pub fn Trip.new(seed: Int) -> Trip {
   claim result.clay == Clay.new()
@@ -79,7 +82,7 @@ pub fn Trip.set_off(edit self) -> List<Frame> {
 
 // Goes on with the clay as a hazard has left it, and notes where anything came off.
 fn Trip.carry_on(edit self, clay: Clay, hazard: Hazard) {
-  proved require clay.comes_from(@clay)
+  proved require clay.comes_from(@clay), clay.is_one_piece()
   claim @clay == clay
 
   from = @clay.roadside.size

@@ -34,6 +34,9 @@ fn expect_tidy(frame: Frame) {
   expect frame.caption.lines().size <= 2
 }
 
+// The proof that the house stays in one piece starts from this.
+test "the neat house is in one piece" { expect joined_count(Clay.new()) == 316 }
+
 // Takes a whole trip, and checks the rules after each hazard and in each frame.
 fn expect_rules_hold(seed: Int, route: [Hazard]) {
   var trip = Trip.new(seed), frames = trip.set_off()
