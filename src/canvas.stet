@@ -45,6 +45,14 @@ data Cell { upper: Color, lower: Color, mark: Mark? = none, plain: u8 = ' ' }
 
 // x grows to the right and y grows upward. Whatever is drawn beyond the edges is out of shot.
 pub type Canvas { cells: List<Cell> }
+  claim @cells.size == width * rows
+
+// The color at this place, or none if it's out of shot.
+pub spec fn Canvas.pixel(self, x: Int, y: Int) -> Color? {
+  if not (0 <= x < width and 0 <= y < height) { return none }
+  cell = @cells[(rows - 1 - y / 2) * width + x]
+  if y % 2 == 1 { cell.upper } else { cell.lower }
+}
 
 pub fn Canvas.new() -> Canvas {
   Canvas { cells: List.filled(width * rows, Cell { upper: rgb(0), lower: rgb(0) }) }
@@ -55,6 +63,11 @@ fn cell_index(x: Int, y: Int) -> Int? {
 }
 
 pub fn Canvas.paint(edit self, x: Int, y: Int, color: Color, plain: u8 = ' ') {
+  claim if 0 <= x < width and 0 <= y < height { @pixel(x, y) == color }
+  claim every across: Int, up: Int {
+    if across != x or up != y { @pixel(across, up) == (old self).pixel(across, up) }
+  }
+
   index = cell_index(x, y) else return
   edit cell = @cells[index]
   if y % 2 == 1 { cell.upper = color } else { cell.lower = color }
@@ -81,6 +94,8 @@ pub fn Canvas.write(edit self, x: Int, y: Int, text: Str, ink: Color) {
 // Presses a thumbprint's ridges into whatever is here. It skips the edges of things, since a
 // character there would blur the outline.
 pub fn Canvas.press(edit self, x: Int, y: Int, ridges: Str, depth: F64) {
+  claim every across: Int, up: Int { @pixel(across, up) == (old self).pixel(across, up) }
+
   for offset, letter in ridges.bytes {
     index = cell_index(x + offset, y) else continue
     edit cell = @cells[index]

@@ -17,13 +17,16 @@ table hex_of(part: Part) -> Int {
 }
 
 // `bevel` lightens or darkens the lump, as the light catches an edge.
-pub fn draw_lump(edit picture: Canvas, shot: Shot, x: Int, y: Int, lump: Lump, bevel: F64 = 0.0) {
+fn color_of(lump: Lump, bevel: F64) -> Color {
   own = rgb(hex_of(lump.part))
 
   // The door only takes a light stain, so that it can still be found.
   stain = if not lump.is_streaked { 0.0 } else if lump.part.is_door() { 0.1 } else { 0.92 }
-  color = own.toward(rgb(0xffd820), stain).shaded(if lump.is_dented { bevel - 0.24 } else { bevel })
-  plain: u8 = if lump.part.is_door() {
+  own.toward(rgb(0xffd820), stain).shaded(if lump.is_dented { bevel - 0.24 } else { bevel })
+}
+
+fn letter_of(lump: Lump) -> u8 {
+  if lump.part.is_door() {
     lump.part.letter
   } else if lump.is_streaked {
     '"'
@@ -32,25 +35,73 @@ pub fn draw_lump(edit picture: Canvas, shot: Shot, x: Int, y: Int, lump: Lump, b
   } else {
     lump.part.letter
   }
-
-  picture.paint(x, y, shot.lit(color, x, y), plain)
 }
 
-// Draws the clay with its spot (0, 0) at (`right`, `up`). Its top leans by up to `sway` pixels,
-// which only moves whole rows above the bedroom, so that a wobble never hides a lump.
+pub fn draw_lump(edit picture: Canvas, shot: Shot, x: Int, y: Int, lump: Lump, bevel: F64 = 0.0) {
+  picture.paint(x, y, shot.lit(color_of(lump, bevel), x, y), letter_of(lump))
+}
+
+fn bevel_at(clay: Clay, spot: Spot) -> F64 {
+  if clay.at(spot.moved(0, 1)) is none {
+    0.16
+  } else if clay.at(spot.moved(0, -1)) is none or clay.at(spot.moved(-1, 0)) is none {
+    -0.1
+  } else {
+    0.0
+  }
+}
+
+// How far forward a row of the house is drawn. Only whole rows above the bedroom move, and never
+// off the back of the stage, so that a wobble hides no lump.
+fn lean(clay: Clay, sway: F64, y: Int) -> Int {
+  claim -3 <= result <= 3
+  claim y > 7 or result == 0
+  claim every x: Int {
+    if clay.at(Spot { x, y }) is not none { x + result >= 0 }
+  }
+
+  if y <= 7 { return 0 }
+  room = [0, 1, 2].find_where(x => clay.at(Spot { x, y }) is not none) else 3
+  (sway * F64(y - 7) / 10.0).round().to_int_clamped(-room, 3)
+}
+
+spec fn spares_bed(before: Canvas, after: Canvas, right: Int, up: Int) -> Bool {
+  every spot: Spot {
+    if spot.is_in_bed() {
+      after.pixel(right + spot.x, up + spot.y) == before.pixel(right + spot.x, up + spot.y)
+    }
+  }
+}
+
+// Draws the clay with its spot (0, 0) at (`right`, `up`). Its top leans by up to `sway` pixels.
 pub fn draw_house(edit picture: Canvas, shot: Shot, clay: Clay, right: Int, up: Int, sway: F64) {
-  for spot in clay.spots() {
-    lump = clay.at(spot) else panic("spots() lists only lumps")
-    lean = (sway * F64(max(spot.y - 7, 0)) / 10.0).round().to_int_clamped(-3, 3)
-    bevel = if clay.at(spot.moved(0, 1)) is none {
-      0.16
-    } else if clay.at(spot.moved(0, -1)) is none or clay.at(spot.moved(-1, 0)) is none {
-      -0.1
-    } else {
-      0.0
+  // Each lump gets a pixel of its own, in its own color, unless it's out of shot.
+  claim every spot: Spot {
+    if clay.at(spot) is some(lump) {
+      (x, y) = (right + spot.x + lean(clay, sway, spot.y), up + spot.y)
+      if picture.pixel(x, y) is some(color) {
+        color == shot.lit(color_of(lump, bevel_at(clay, spot)), x, y)
+      }
+    }
+  }
+
+  claim spares_bed(old picture, picture, right, up)
+
+  spots = clay.spots()
+  for at, spot in spots {
+    invariant spares_bed(old picture, picture, right, up)
+    invariant every done in spots[..at] {
+      if clay.at(done) is some(lump) {
+        (x, y) = (right + done.x + lean(clay, sway, done.y), up + done.y)
+        if picture.pixel(x, y) is some(color) {
+          color == shot.lit(color_of(lump, bevel_at(clay, done)), x, y)
+        }
+      }
     }
 
-    draw_lump(edit picture, shot, right + spot.x + lean, up + spot.y, lump, bevel)
+    lump = clay.at(spot) else panic("spots() lists only lumps")
+    x = right + spot.x + lean(clay, sway, spot.y)
+    draw_lump(edit picture, shot, x, up + spot.y, lump, bevel_at(clay, spot))
   }
 
   nudge = shot.boil(0, 60).to_int_clamped(-1, 1)
