@@ -93,6 +93,8 @@ data Cue {
 }
 
 fn in_its_lot(clay: Clay, shot: Shot, cue: Cue) -> Frame {
+  claim last house.draw_house(clay: drawn) returned _ and drawn == clay
+
   var picture = street(shot, [0, 2 * house_width])
   level = ground + cue.hoist
 
@@ -104,7 +106,10 @@ fn in_its_lot(clay: Clay, shot: Shot, cue: Cue) -> Frame {
   house.draw_house(edit picture, shot, clay, lot, level, cue.sway)
   (bed_x, bed_y) = (lot + plan.bed.x, level + plan.bed.y)
   match cue.owner {
-    :asleep => house.draw_sleeper(edit picture, shot, lot, level)
+    :asleep => {
+      house.draw_sleeper(edit picture, shot, lot, level)
+      house.draw_snores(edit picture, shot, lot, level)
+    }
     :awake => {
       stamp(edit picture, shot, bed_x, bed_y, "nrfffnn\nrrfffnn\nwwrwrbb\nbbbbbbb")
       picture.write(bed_x + 2, bed_y + 2, "o.o", rgb(0x50283c))
@@ -212,6 +217,9 @@ fn next(edit shot: Shot) -> Shot {
 }
 
 pub fn film(clay: Clay, edit shot: Shot) -> List<Frame> {
+  // The house in the lot is the one that made the trip.
+  claim before in_its_lot(shown, _, _) { shown == clay }
+
   var frames = List<Frame>()
   frames.push(Frame {
     picture: street(next(edit shot), [0, house_width, 2 * house_width]),

@@ -1,5 +1,5 @@
 import ./hazard { Hazard }
-import ./helpers { after }
+import ./helpers { Screen, after }
 
 fn arrive(clay: Clay) -> List<Frame> {
   var shot = Shot { seed: 1, number: 0, distance: 0, warmth: 0.0 }
@@ -28,4 +28,22 @@ test "the neighbors' houses are exactly like the one that set off" {
   row = arrive(after([:bridge]))[0].picture.lines(:plain)
   expect row.has(" %%%%%%#########DDDD#=====".repeat(3))
   expect row.any(line => line.count("^".repeat(20)) == 3)
+}
+
+test "the house that's lowered into the street is the one that made the trip" {
+  clay = after([:stop, :hay, each(Hazard.all)])
+  frames = arrive(clay)
+  var shot = Shot { seed: 1, number: 0, distance: 0, warmth: 0.0 }
+  for at, frame in frames {
+    _ = next(edit shot)
+
+    // Two frames of the street come first, and the door is dark once it has been opened.
+    if at < 2 { continue }
+    cue = (lowering(clay) + fetching_the_paper(clay))[at - 2]
+    doorway = clay.spots().filter(spot => cue.owner == :outside and is_door(clay, spot))
+    dark = doorway.map(spot => Prop.block(lot + spot.x, ground + spot.y, (1, 1), :night))
+    (screen, origin) = (Screen.of(frame.picture), Spot { x: lot, y: ground + cue.hoist })
+    screen.expect_house(shot, clay, origin, cue.props + dark)
+    if cue.owner == :asleep { screen.expect_sleeper(shot, origin) }
+  }
 }

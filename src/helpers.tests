@@ -2,6 +2,9 @@
 import ./canvas { Canvas, Color }
 import ./clay { Clay }
 import ./hazard { Hazard }
+import ./house
+import ./paints { Prop, Shot }
+import ./plan { Spot }
 
 // What the neat house is like after these hazards.
 pub fn after(hazards: [Hazard]) -> Clay {
@@ -42,4 +45,35 @@ pub fn Screen.glyph(self, x: Int, y: Int) -> Glyph { @rows[@rows.size - 1 - y / 
 pub fn Screen.color(self, x: Int, y: Int) -> Color? {
   glyph = @glyph(x, y)
   if glyph.letter != '▀' { none } else if y % 2 == 1 { glyph.ink } else { glyph.paper }
+}
+
+// Expects to see each of the house's lumps, with its spot (0, 0) at `origin`, unless it's behind a
+// prop or a letter, or above the picture. A row may lean, but only as a whole.
+pub fn Screen.expect_house(self, shot: Shot, clay: Clay, origin: Spot, props: [Prop]) {
+  var in_front = Canvas.new()
+  paints.draw_props(edit in_front, shot, props)
+  cover = Screen.of(in_front)
+  for row in clay.spots().chunks_by(spot => spot.y) {
+    y = origin.y + row[0].y
+    if y >= canvas.height { break }
+    expect [0, 1, -1, 2, -2, 3, -3].any(lean => row.all(spot => {
+      x = origin.x + spot.x + lean
+      lump = clay.at(spot) else panic("spots() lists only lumps")
+      if not (0 <= x < canvas.width) { return false }
+      if cover.color(x, y) != canvas.rgb(0) { return true }
+      color = @color(x, y) else return true
+      [0.0, 0.16, -0.1].any(bevel => color == shot.lit(house.color_of(lump, bevel), x, y))
+    }))
+  }
+}
+
+// Expects to see all of the sleeper, just as he looks with nothing else in the picture.
+pub fn Screen.expect_sleeper(self, shot: Shot, origin: Spot) {
+  var alone = Canvas.new()
+  house.draw_sleeper(edit alone, shot, origin.x, origin.y)
+  sleeper = Screen.of(alone)
+  for spot in plan.stage.filter(spot => spot.is_in_bed()) {
+    (x, y) = (origin.x + spot.x, origin.y + spot.y)
+    expect @glyph(x, y) == sleeper.glyph(x, y) and sleeper.glyph(x, y).paper != canvas.rgb(0)
+  }
 }

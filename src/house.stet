@@ -17,7 +17,7 @@ table hex_of(part: Part) -> Int {
 }
 
 // `bevel` lightens or darkens the lump, as the light catches an edge.
-fn color_of(lump: Lump, bevel: F64) -> Color {
+pub fn color_of(lump: Lump, bevel: F64) -> Color {
   own = rgb(hex_of(lump.part))
 
   // The door only takes a light stain, so that it can still be found.
@@ -131,6 +131,12 @@ pub fn draw_sleeper(edit picture: Canvas, shot: Shot, right: Int, up: Int) {
   stamp(edit picture, shot, x, y, breathing[shot.number % 2])
   picture.write(x + 2, y + 2, sleeping_face, rgb(0x50283c))
   picture.write(x + 6, y + 2, "z", rgb(0xffffff))
+}
+
+// These drift up from the bed, in front of whatever is there.
+pub fn draw_snores(edit picture: Canvas, shot: Shot, right: Int, up: Int) {
+  x = right + plan.bed.x
+  y = up + plan.bed.y
   for puff in 0..shot.number % 3 {
     picture.write(x + 7 + puff, y + 4 + 2 * puff, if puff == 0 { "z" } else { "Z" }, rgb(0x302050))
   }

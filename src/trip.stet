@@ -37,13 +37,20 @@ fn Trip.drive(edit self, pixels: Int) {
 fn Trip.lumps_of(self, spill: Spill) -> [Lump] { @clay.roadside[spill.from..spill.to] }
 
 fn Trip.film(edit self, beat: Beat) -> Frame {
+  // The house in the picture is the clay as it is now, and no other.
+  claim house.draw_house called
+  claim before house.draw_house(clay: drawn) { drawn == old @clay }
+
   level = deck_level + beat.jump
   var picture = scenery.backdrop(@shot)
   draw_props(edit picture, @shot, beat.behind)
   scenery.draw_truck(edit picture, @shot)
+
+  // He's drawn first, so that anything that strays onto the bed covers him, and a test sees it.
+  house.draw_sleeper(edit picture, @shot, 0, level)
   house.draw_house(edit picture, @shot, @clay, 0, level, beat.sway + 0.6 * @shot.boil(0, 61))
   draw_props(edit picture, @shot, beat.props)
-  house.draw_sleeper(edit picture, @shot, 0, level)
+  house.draw_snores(edit picture, @shot, 0, level)
   for spill in @spills {
     middle = 30 + spill.distance - @shot.distance
     if middle < -canvas.width { continue }
@@ -147,6 +154,8 @@ fn Trip.look_back(self) -> Frame {
 }
 
 pub fn Trip.arrive(edit self) -> List<Frame> {
+  claim last arrival.film(lowered, _) returned _ and lowered == old @clay
+
   var frames: List<Frame> = [@look_back()]
   frames.append(arrival.film(@clay, edit @shot))
   frames

@@ -1,4 +1,4 @@
-import ./helpers { after }
+import ./helpers { Screen, after }
 import ./plan { Spot }
 
 fn all_lumps(clay: Clay) -> List<Lump> { clay.cells.filter_map(cell => cell) + clay.roadside }
@@ -68,6 +68,64 @@ test "the rules hold on any trip" (seed: Int, route: [Hazard?; 8]) {
 test "the rules hold when one hazard comes again and again" {
   set_time_limit(120s)
   expect_rules_hold(0, List.filled(20, each(Hazard.all)))
+}
+
+// Expects at least as many pixels of each look, in the bottom rows, as there are such lumps.
+fn expect_heap(screen: Screen, shot: Shot, lumps: [Lump], rows: Int) {
+  for color, alike in lumps.group_by(lump => house.color_of(lump, 0.0)) {
+    var seen = 0
+    for y in 0..rows {
+      for x in 0..canvas.width {
+        if screen.color(x, y) == shot.lit(color, x, y) { seen += 1 }
+      }
+    }
+
+    expect seen >= alike.size
+  }
+}
+
+// Reads each printed frame back, and compares it with the clay as it should be at that moment.
+fn expect_frames_show_clay(seed: Int, route: [Hazard]) {
+  var trip = Trip.new(seed), clay = Clay.new()
+  var camera = Trip.new(seed)  // It follows a frame behind, to say what the light was.
+  for hazard in route {
+    action = hazard.scene(clay)
+    beats = action.beats + [(action.clay, Beat { pause: 0s, drive: 89 })]
+    frames = trip.meet(hazard)
+    expect frames.size == beats.size
+    for at, (now, beat) in beats {
+      screen = Screen.of(frames[at].picture)
+      origin = Spot { x: 0, y: deck_level + beat.jump }
+      screen.expect_house(camera.shot, now, origin, beat.props)
+      screen.expect_sleeper(camera.shot, origin)
+      expect_heap(screen, camera.shot, now.roadside[clay.roadside.size..], scenery.road_level)
+      if at < action.beats.size {
+        expect frames[at].caption == beat.caption and frames[at].pause == beat.pause
+      }
+
+      clay = now
+      camera.drive(beat.drive)
+    }
+  }
+
+  expect_heap(Screen.of(trip.look_back().picture), trip.shot, clay.roadside, canvas.height)
+}
+
+test "each frame shows the clay as it is then, and the whole sleeper" (
+  seed: Int,
+  route: [Hazard; 3],
+) {
+  set_time_limit(120s)
+  expect_frames_show_clay(seed, route)
+}
+
+test "the frames are true of every hazard, on the neat house and on a bent one" {
+  set_time_limit(120s)
+  expect_frames_show_clay(1, each(Hazard.all, Hazard.all.reversed()) + Hazard.all)
+}
+
+test "a smear that reaches the edge of the picture stays in it" {
+  expect_frames_show_clay(each(0..4), [:toll, :toll, :bridge])
 }
 
 test "what comes off is seen by the roadside, and is counted at the end" {
