@@ -1,5 +1,9 @@
+import random
+import ./clay { Lump }
 import ./helpers { after }
 import ./plan { Part, Spot }
+import ./scene { Beat }
+import ./scenery { deck_level }
 
 fn spots_of(clay: Clay, part: Part) -> List<Spot> {
   clay.spots().filter(spot => clay.at(spot)?.part == part)
@@ -77,4 +81,251 @@ test "a thumb presses the chimney down into a dented hollow" {
   clay = after([:thumb])
   expect every y in 9..plan.height { clay.at(Spot { x: 33, y }) is none }
   expect clay.spots().count(spot => clay.at(spot)?.is_dented == true) >= 12
+}
+
+// The rest is about houses that are already bent. It judges each hazard by where the lumps went.
+
+data Journey { noun: Text, from: Spot, to: Spot }
+
+// Each lump that's still aboard, and is somewhere else now.
+fn journeys(before: Clay, now: Clay) -> List<Journey> {
+  origins = Map.of(before.spots(), spot => (before.at(spot)?.id, spot))
+  now.spots().filter_map(to => {
+    lump = try now.at(to)
+    from = try origins.get(lump.id)
+    if from == to { none } else { Journey { noun: lump.part.noun, from, to } }
+  })
+}
+
+fn lumps_where(clay: Clay, test: fn(Spot) -> Bool) -> List<Lump> {
+  clay.spots().filter(test).filter_map(spot => clay.at(spot))
+}
+
+fn nouns_where(clay: Clay, test: fn(Spot) -> Bool) -> List<Text> {
+  lumps_where(clay, test).map(lump => "{lump.part.noun}")
+}
+
+// The first beat whose caption has these words, and the clay that's shown with it.
+fn beat_with(action: Scene, words: Str) -> (Clay, Beat)? {
+  action.beats.first_where(((_, beat)) => beat.caption.contains(words))
+}
+
+// The word that comes just before these ones in a caption.
+fn word_before(beat: Beat, words: Str) -> Text {
+  beat.caption.cut_text(words).0.words().last() else panic("no word comes first")
+}
+
+// The spots on the stage that a beat's sprites cover.
+fn covered(beat: Beat) -> List<Spot> {
+  var spots = List<Spot>()
+  for prop in beat.props {
+    :sprite(x, y, sprite) = prop else continue
+    for up, row in sprite.lines().reversed() {
+      for right, key in row.bytes {
+        if key != '.' { spots.push(Spot { x: x + right, y: y + up - deck_level }) }
+      }
+    }
+  }
+
+  spots
+}
+
+fn expect_bridge(before: Clay, action: Scene) {
+  underside = covered(action.beats[0].1).map(spot => spot.y).min() else panic("no bridge")
+  tops = nouns_where(before, spot => spot.y >= underside)
+  if beat_with(action, "nothing left up there") is not none {
+    expect tops.is_empty() and action.clay == before
+    return
+  }
+
+  (smeared, _) = beat_with(action, "Thuuu") else panic("no smear")
+
+  // All that's left in the bridge's way is the string that the rest hangs on by.
+  expect smeared.spots().all(spot => spot.y <= underside or spot.x < 18)
+
+  (clay, beat) = beat_with(action, " is now a quiff") else {
+    expect smeared.spots().all(spot => spot.y < underside) and tops.size < 20
+    return
+  }
+
+  scraped = Set.of(lumps_where(before, spot => spot.y >= underside).map(lump => lump.id))
+  quiff = clay.spots().filter(spot => clay.at(spot) is some(lump) and scraped.has(lump.id))
+  expect nouns_where(clay, spot => quiff.has(spot)).has(word_before(beat, " is now"))
+  if quiff.size >= 40 {
+    expect quiff.any(spot => spot.x < 20 and spot.y >= underside + 4)
+  }
+}
+
+fn expect_toll(before: Clay, action: Scene) {
+  moved = journeys(before, action.clay)
+  if beat_with(action, "only the mirrors") is not none {
+    expect moved.is_empty()
+    return
+  }
+
+  (clay, beat) = beat_with(action, " is now upstairs") else {
+    // The house only scrapes through if there was next to nothing on its ground floor.
+    expect before.spots().count(spot => spot.y < 7 and spot.is_soft() and spot.x < 39) < 20
+    return
+  }
+
+  noun = word_before(beat, " is now")
+  expect moved.any(each => each.noun == noun and each.from.y < 7 <= each.to.y)
+
+  // There's always wall downstairs, around the bed.
+  if noun != "wall" and not beat.caption.starts_with("Some of") {
+    upstairs = nouns_where(clay, spot => spot.y >= 7).count(each => each == noun)
+    expect upstairs >= nouns_where(clay, spot => spot.y < 7).count(each => each == noun)
+  }
+}
+
+fn expect_stop(before: Clay, action: Scene) {
+  (clay, beat) = beat_with(action, "The truck stops.\n") else panic("no stop")
+  forward = journeys(before, clay).filter(each => each.to.x > each.from.x)
+  if beat.caption.contains(" does not") {
+    expect forward.any(each => each.noun == word_before(beat, " does not"))
+  } else {
+    expect not forward.any(each => beat.caption.ends_with("does the {each.noun}."))
+  }
+
+  // The driver is in the shade.
+  for x in 46..50 { expect action.clay.spots().any(spot => spot.x == x) }
+}
+
+fn expect_hay(before: Clay, action: Scene) {
+  streak = action.clay.spots().filter(spot => action.clay.at(spot)?.is_streaked == true)
+  expect Set.of(streak.map(spot => spot.x)).size >= 6
+
+  // A house that's mostly clean gets more of it, though some rows are out of any cart's reach.
+  clean = lumps_where(before, _ => true).filter(lump => not lump.is_streaked).map(lump => lump.id)
+  if clean.size * 4 > before.spots().size * 3 {
+    expect lumps_where(action.clay, _ => true).any(lump => lump.is_streaked and clean.has(lump.id))
+  }
+}
+
+fn expect_pothole(before: Clay, action: Scene) {
+  is_shuffled = beat_with(action, "not in the same order") is not none
+  expect is_shuffled == not journeys(before, action.clay).is_empty()
+  expect action.clay.at(plan.footing)?.is_dented == true
+  expect nouns_where(action.clay, spot => spot.y >= 7).count(noun => noun == "door") > 14
+}
+
+fn expect_roundabout(before: Clay, action: Scene) {
+  is_stirred = beat_with(action, "Everything has gone around") is not none
+  expect is_stirred == not journeys(before, action.clay).is_empty()
+}
+
+fn expect_goose(before: Clay, action: Scene) {
+  if beat_with(action, "It has missed") is not none {
+    expect action.clay == before
+    return
+  }
+
+  (_, impact) = beat_with(action, "Pap.") else panic("no impact")
+  body = covered(impact)
+  hole = body.filter(spot => before.at(spot) is not none and action.clay.at(spot) is none)
+  (_, beat) = beat_with(action, ". The goose is fine") else panic("no news")
+  expect nouns_where(before, spot => body.has(spot)).has(word_before(beat, ". The goose"))
+  expect beat.caption.contains("goose-shaped") == (hole.size * 3 >= body.size * 2)
+  for lump in lumps_where(before, spot => body.has(spot)) {
+    expect lump.part.is_door() or action.clay.roadside.any(fallen => fallen.id == lump.id)
+  }
+}
+
+fn expect_thumb(before: Clay, action: Scene) {
+  for (clay, beat) in action.beats[..action.beats.size - 1] {
+    // No more is left under the thumb than a string that the rest hangs on by.
+    under = covered(beat).filter(spot => clay.at(spot) is not none)
+    expect not under.any(
+      spot => [(0, 1), (1, 0), (1, 1)].all(((x, y)) => under.has(spot.moved(x, y)))
+    )
+  }
+
+  (_, beat) = beat_with(action, "another look") else panic("no second look")
+  noun = word_before(beat, ", and leaves")
+  pad = covered(action.beats[3].1)
+  pressed = nouns_where(before, spot => pad.any(tip => tip.x == spot.x and spot.y >= tip.y))
+  if pressed.is_empty() {
+    expect before.at(before.spots().last() else panic("no house"))?.part.noun == noun
+  } else {
+    expect pressed.has(noun)
+  }
+}
+
+// Each hazard on the route does what it's meant to, and its captions are true.
+fn expect_true_story(route: [Hazard]) {
+  var clay = Clay.new()
+  for hazard in route {
+    action = hazard.scene(clay)
+    match hazard {
+      :bridge => expect_bridge(clay, action)
+      :toll => expect_toll(clay, action)
+      :stop => expect_stop(clay, action)
+      :hay => expect_hay(clay, action)
+      :pothole => expect_pothole(clay, action)
+      :roundabout => expect_roundabout(clay, action)
+      :goose => expect_goose(clay, action)
+      :thumb => expect_thumb(clay, action)
+    }
+
+    clay = action.clay
+  }
+}
+
+test "the story is true of any two hazards" {
+  set_time_limit(120s)
+  expect_true_story([each(Hazard.all), each(Hazard.all)])
+}
+
+test "the story is true until the house is worn down" (seed: Int) {
+  set_time_limit(120s)
+  var rng = random.new(seed)
+  expect_true_story(List.filled_by(40, _ => Hazard.all[rng.below(Hazard.all.size)]))
+}
+
+test "the story is true when a hazard comes again and again" {
+  set_time_limit(120s)
+  expect_true_story(List.filled(20, each(Hazard.all)))
+}
+
+// One of the captions of the last of these hazards has these words.
+fn expect_told(words: Str, names: Str) {
+  route = names.words().map(name => Hazard.from_name(name) else panic("no such hazard"))
+  expect_true_story(route)
+  expect beat_with(route[route.size - 1].scene(after(route[..route.size - 1])), words) is not none
+}
+
+test "a caption owns up when a bent house doesn't do as the neat one does" {
+  set_time_limit(120s)
+  expect_told("a piece missing", "pothole pothole pothole goose")
+  expect_told("only the mirrors", "toll toll toll")
+  expect_told("scrapes through", "stop toll toll toll")
+  expect_told("Some of the", "bridge roundabout toll goose thumb pothole pothole toll")
+  expect_told("much as it went up", "stop stop pothole pothole pothole pothole")
+  expect_told(
+    "nothing left up there",
+    "goose ".repeat(4) + "bridge goose goose bridge goose goose goose bridge",
+  )
+  expect_told(
+    "isn't enough left",
+    "bridge goose bridge goose goose bridge goose goose bridge goose goose goose bridge",
+  )
+  expect_told(
+    "It has missed",
+    "goose goose roundabout goose goose goose goose roundabout goose roundabout "
+      + "roundabout goose goose goose",
+  )
+  expect_told(
+    "So, for once",
+    "goose ".repeat(6)
+      + "stop goose goose goose stop stop stop stop goose goose stop goose goose stop",
+  )
+  expect_told(
+    "Only the truck",
+    """
+      toll roundabout goose hay bridge goose bridge goose goose roundabout thumb roundabout
+      stop stop toll bridge bridge thumb goose thumb hay goose pothole roundabout stop goose
+      hay stop toll hay hay hay stop bridge hay thumb goose stop roundabout
+      """,
+  )
 }

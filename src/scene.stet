@@ -41,6 +41,20 @@ pub fn Scene.show(edit self, beat: Beat) {
   @beats.push((@clay, beat))
 }
 
+// `noun` is what the lump used to be.
+pub data Move { noun: Str, from: Spot, to: Spot }
+
+// The lumps that are still aboard, and aren't where the hazard found them. A bent house may not do
+// as the neat one does, so a caption asks this before it says that something has moved.
+pub fn Scene.moves(self) -> List<Move> {
+  origins = Map.of(@start.spots(), spot => (@start.at(spot)?.id, spot))
+  @clay.spots().filter_map(to => {
+    lump = @clay.at(to) else panic("spots() lists only lumps")
+    from = origins.get(lump.id) else panic("no lump comes back from the roadside")
+    if from == to { none } else { Move { noun: lump.part.noun, from, to } }
+  })
+}
+
 // Each of these is described where it's defined, in knead or clay.
 
 pub fn Scene.pour(edit self, lumps: [Spot], mold: fn(Spot) -> F64) {
@@ -54,6 +68,8 @@ pub fn Scene.shove(edit self, lumps: [Spot], goal: fn(Spot) -> Spot) {
 pub fn Scene.crumble(edit self, near: Spot, count: Size) { knead.crumble(edit @clay, near, count) }
 
 pub fn Scene.bruise(edit self, test: fn(Spot) -> Bool) { knead.bruise(edit @clay, test) }
+
+pub fn Scene.settle(edit self) { knead.settle(edit @clay) }
 
 pub fn Scene.shed(edit self, spot: Spot) { @clay.shed(spot) }
 

@@ -55,7 +55,6 @@ pub fn play(edit scene: Scene) {
     return
   }
 
-  victim = noun_for(scene.clay, top)
   ploughed = top.filter(spot => spot.x >= 29)
   scene.pour(ploughed, spot => {
     blob(Spot { x: 28, y: clearance + 2 }, 1.0, 1.0, spot)
@@ -82,10 +81,16 @@ pub fn play(edit scene: Scene) {
     (21, clearance + 9, 1.2),
   ]
   smeared = pick(scene.clay, spot => spot.y >= clearance)
+  news = if smeared.is_empty() {
+    "There isn't enough left for a quiff."
+  } else {
+    "The {noun_for(scene.clay, smeared)} is now a quiff."
+  }
+
   scene.pour(smeared, spot => stroke(quiff, spot))
   scene.show(under(-3, clearance, Beat { caption: "Boing.", pause: 1300ms, sway: 1.5, drive: 8 }))
   scene.show(under(-11, clearance, Beat {
-    caption: "The {victim} is now a quiff.\nInside, the owner dreams that he is at the barber's.",
+    caption: "{news}\nInside, the owner dreams that he is at the barber's.",
     pause: 3200ms,
     drive: 9,
   }))

@@ -53,6 +53,9 @@ fn target(clay: Clay) -> Spot {
   }) else panic("the stage isn't empty")
 }
 
+// A hole of fewer lumps than this, out of the goose's 21, wouldn't be taken for a goose.
+const smallest_likeness = 14
+
 pub fn play(edit scene: Scene) {
   corner = target(scene.clay)
   struck = outline(corner).filter(spot => is_in_the_way(scene.clay, spot))
@@ -82,8 +85,12 @@ pub fn play(edit scene: Scene) {
     drive: 7,
   })
 
+  hole =
+    outline(corner).filter(spot => scene.start.at(spot) is not none and scene.clay.at(spot) is none)
   news = if struck.is_empty() {
     "It has missed."
+  } else if hole.size < smallest_likeness {
+    "There is a piece missing from the {victim}."
   } else {
     "There is a goose-shaped hole in the {victim}."
   }

@@ -53,8 +53,14 @@ pub fn play(edit scene: Scene) {
   scene.bruise(spot => spot.y == 0)
   scene.crumble(Spot { x: 6, y: 0 }, 5)
   scene.show(Beat { caption: "Flump.", pause: 1500ms, behind: hole(4), sway: 2.0, drive: 9 })
+  order = if scene.moves().is_empty() {
+    "much as it went up"
+  } else {
+    "though not in the same order"
+  }
+
   scene.show(Beat {
-    caption: "It all comes down again, though not in the same order.\nInside, the owner finds the cool side of the pillow.",
+    caption: "It all comes down again, {order}.\nInside, the owner finds the cool side of the pillow.",
     pause: 3400ms,
     behind: hole(-5),
     drive: 11,

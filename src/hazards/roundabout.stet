@@ -75,8 +75,14 @@ pub fn play(edit scene: Scene) {
   wring(edit scene, 1.6)
   scene.crumble(Spot { x: 4, y: 16 }, 4)
   scene.show(Beat { pause: 1700ms, behind: signpost(3), sway: -2.0, drive: 9 })
+  news = if scene.moves().is_empty() {
+    "Only the truck has gone around."
+  } else {
+    "Everything has gone around but the bed."
+  }
+
   scene.show(Beat {
-    caption: "Everything has gone around but the bed.\nInside, the owner dreams of being stirred into tea.",
+    caption: "{news}\nInside, the owner dreams of being stirred into tea.",
     pause: 3400ms,
     behind: signpost(-6),
     drive: 11,

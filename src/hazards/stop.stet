@@ -46,8 +46,15 @@ pub fn play(edit scene: Scene) {
   flying = pick(scene.clay, spot => spot.x >= 38 and spot.y >= 5 and stroke(reach, spot) < 1.8)
   scene.pour(flying, spot => stroke(stretch, spot))
   scene.bruise(spot => spot.y == plan.cab_height and plan.cab_back <= spot.x < 47)
+  scene.settle()
+  news = if scene.moves().any(move => move.noun == victim and move.to.x > move.from.x) {
+    "The {victim} does not."
+  } else {
+    "So, for once, does the {victim}."
+  }
+
   scene.show(Beat {
-    caption: "The truck stops.\nThe {victim} does not.",
+    caption: "The truck stops.\n{news}",
     pause: 2200ms,
     props: duck_at(64),
     sway: 1.0,

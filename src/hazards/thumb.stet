@@ -41,7 +41,13 @@ pub fn play(edit scene: Scene) {
   // It never comes down as far as the bedroom or the cab.
   bottom = Spot { x: peak.x, y: max(peak.y - 8, plan.cab_height) }
   halfway = Spot { x: peak.x, y: max(peak.y - 3, plan.cab_height) }
-  victim = noun_for(scene.clay, pick(scene.clay, spot => is_under_thumb(bottom, spot)))
+  pressed = pick(scene.clay, spot => is_under_thumb(bottom, spot))
+  victim = if pressed.is_empty() {
+    noun_for(scene.clay, [peak])
+  } else {
+    noun_for(scene.clay, pressed)
+  }
+
   scene.show(Beat { caption: "Nothing on the road for miles.", pause: 2s, drive: 23 })
   scene.show(Beat {
     caption: "A thumb.",

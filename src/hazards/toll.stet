@@ -51,6 +51,18 @@ fn send_upstairs(edit scene: Scene, lumps: [Spot], middle: Int) {
   })
 }
 
+fn news_of(scene: Scene, victim: Str) -> Text {
+  moves = scene.moves()
+  if moves.is_empty() { return "It was only the mirrors." }
+  if not moves.any(move => move.noun == victim and move.from.y < booth_height <= move.to.y) {
+    return "The house scrapes through."
+  }
+
+  lumps = pick(scene.clay, spot => scene.clay.at(spot)?.part.noun == victim)
+  is_mostly_up = lumps.count(spot => spot.y >= booth_height) * 2 >= lumps.size
+  "{if is_mostly_up { "The" } else { "Some of the" }} {victim} is now upstairs."
+}
+
 pub fn play(edit scene: Scene) {
   scene.show(Beat {
     caption: "A toll booth.\nThe driver picks the lane marked CARS, because it has no line.",
@@ -97,14 +109,9 @@ pub fn play(edit scene: Scene) {
   })
 
   scene.crumble(Spot { x: 40, y: 0 }, 3)
-  news = if squeezed.is_empty() {
-    "It was only the mirrors."
-  } else {
-    "The {victim} is now upstairs."
-  }
-
+  scene.settle()
   scene.show(Beat {
-    caption: "{news} The attendant keeps the change.\nInside, the owner dreams of toothpaste.",
+    caption: "{news_of(scene, victim)} The attendant keeps the change.\nInside, the owner dreams of toothpaste.",
     pause: 3200ms,
     props: booths(-1, 6),
     sway: 1.2,
