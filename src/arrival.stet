@@ -15,6 +15,8 @@ const lot = house_width - house_back
 
 // The foot of the thickest patch of door, since a hazard may have smeared some of it elsewhere.
 pub fn doorstep(clay: Clay) -> Spot {
+  claim is_door(clay, result) and not is_door(clay, result.moved(0, -1))
+
   door = clay.spots().filter(spot => is_door(clay, spot))
   var step = door.max_by(spot => door.count(other => other.distance(spot) < 2.5))
     else panic("the door is always on the house")

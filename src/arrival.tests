@@ -13,15 +13,47 @@ test "the caption says where the door has ended up" {
   expect whereabouts(after([:stop, :stop])) == "out in front, in midair"
 }
 
-test "the owner steps out from the door, wherever it is" {
-  clay = after([each(Hazard.all), each(Hazard.pothole, Hazard.stop, Hazard.toll)])
+fn expect_owner_at_door(clay: Clay) {
   step = doorstep(clay)
   expect is_door(clay, step)
 
+  frames = arrive(clay)
   opening =
-    arrive(clay).first_where(frame => frame.caption.contains("Morning.")) else panic("he stayed in")
+    frames.first_where(frame => frame.caption.contains("Morning.")) else panic("he stayed in")
   chest = opening.picture.lines(:plain)[canvas.rows - 1 - (ground + step.y + 2) / 2]
   expect chest[lot + step.x - 1..=lot + step.x + 1] == "x:x"  // These are his pajamas' stripes.
+
+  // He never walks off a drop.
+  captions = frames.map(frame => frame.caption).join("\n")
+  expect captions.contains("He strolls") == (step.y <= 2)
+  expect captions.contains("The crane driver") == (step.y > 2)
+
+  column = clay.spots().filter(spot => spot.x == step.x and not is_door(clay, spot))
+  place = captions.cut_text("front door.\nIt is ").1?.cut('.').0 else panic("no door was opened")
+  expect match place {
+    "on the ground floor, of all places" => step.y <= 2 and step.x > 31
+    "around the back" => step.y <= 2 and step.x < 23
+    "halfway up the wall" => 2 < step.y < 7
+    "upstairs" => step.y >= 7 and column.any(spot => spot.y > step.y)
+    "on top of the house" => step.y >= 7 and column.all(spot => spot.y < step.y)
+    "out in front, in midair" => step.x > 31 and column.all(spot => spot.y > step.y)
+    else => false
+  }
+}
+
+test "the owner steps out from the door, wherever it is" {
+  expect_owner_at_door(after([each(Hazard.all), each(Hazard.pothole, Hazard.stop, Hazard.toll)]))
+}
+
+test "he finds the door after any trip, and the caption says where" (route: [Hazard?; 12]) {
+  set_time_limit(120s)
+  expect_owner_at_door(after(route.filter_map(hazard => hazard)))
+}
+
+test "a stray piece of the door isn't taken for the door" {
+  var clay = Clay.new()
+  clay.swap(Spot { x: 35, y: 6 }, each(Spot { x: 16, y: 0 }, Spot { x: 26, y: 18 }))
+  expect 32 <= doorstep(clay).x <= 35 and doorstep(clay).y == 0
 }
 
 test "the neighbors' houses are exactly like the one that set off" {

@@ -48,6 +48,17 @@ fn expect_rules_hold(seed: Int, route: [Hazard]) {
     expect joined_count(trip.clay) == trip.clay.spots().size
     expect trip.clay.spots().all(spot => not spot.is_in_cab())
     expect trip.shot.warmth > warmth
+
+    fallen = before.spots().size - trip.clay.spots().size
+    tally = if fallen == 0 {
+      "Nothing "
+    } else if fallen == 1 {
+      "One lump "
+    } else {
+      "{fallen} lumps "
+    }
+
+    expect frames[frames.size - 1].caption.starts_with(tally)
   }
 
   // Neither the seed nor the filming has any effect on the shape.
@@ -55,6 +66,10 @@ fn expect_rules_hold(seed: Int, route: [Hazard]) {
   expect frames.all(frame => frame.text(:plain).contains(house.sleeping_face))
 
   ending = trip.arrive()
+  aboard = trip.clay.spots().size
+  expect ending[0].caption.contains(
+    "Of 316 lumps of clay, {aboard} are aboard and {316 - aboard} stuck"
+  )
   expect ending.any(frame => frame.caption.contains("There isn't a mark on him."))
   expect trip.shot.warmth == 1.0
   for frame in frames + ending { expect_tidy(frame) }
