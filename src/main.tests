@@ -26,6 +26,20 @@ test "hazards come in the order that they're named" with scenarios {
   })
 }
 
+test "what's printed is each frame of the trip, in order" (seed: u16, route: [Hazard; 2])
+    with scenarios {
+  set_time_limit(120s)
+  var journey = Trip.new(seed), frames = journey.set_off()
+  for hazard in route { frames.append(journey.meet(hazard)) }
+  frames.append(journey.arrive())
+  arguments = "--seed {seed} {route[0].name} {route[1].name}"
+  with_tool(() => {
+    expect run_command(arguments).stdout
+      == frames.map(frame => frame.text(:colored) + "\n").join("")
+        + "  The end. To see it again: {arguments}\n"
+  })
+}
+
 test "the last line repeats a trip that the seed chose" with scenarios {
   with_tool(() => {
     first = run_command("auto").stdout

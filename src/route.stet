@@ -56,6 +56,12 @@ pub fn Route.new(seed: Int) -> Route { Route { met: [], is_over: false, rng: ran
 
 // No hazard comes up again until all of the others have come up as often.
 fn Route.choose(edit self) -> Hazard {
+  claim every other: Hazard {
+    @met.count(met => met == result) <= @met.count(met => met == other)
+  }
+
+  claim @met == old @met
+
   counts = Hazard.all.map(hazard => @met.count(met => met == hazard))
   rarest = Hazard.all.filter(hazard => counts[Int(hazard)] == counts.min())
   @rng.choice(rarest) else panic("some hazard is the rarest")
@@ -63,6 +69,14 @@ fn Route.choose(edit self) -> Hazard {
 
 // Returns the hazards that this step leads to.
 pub fn Route.follow(edit self, step: Step) -> List<Hazard> {
+  claim @met == old @met + result
+  claim match step {
+    :meet(hazard) => result == [hazard]
+    :any => result.size == 1
+    :auto => @met.size == max((old @met).size, 5)
+    :home => result.is_empty()
+  }
+
   before = @met.size
   match step {
     :meet(hazard) => @met.push(hazard)
