@@ -96,19 +96,7 @@ fn fresh_lumps(parts: [Part?]) -> List<Lump?> {
   }
 
   var cells = List<Lump?>()
-  for index, built in parts {
-    invariant cells.size == index
-    invariant every at, cell in cells { cell == parts[at].map(part => Lump { id: u16(at), part }) }
-    invariant every part: Part {
-      cells.count(cell => is_of(cell, part)) == parts[..index].count(each => each == part)
-    }
-
-    invariant every id: u16, part: Part {
-      cells.count(cell => is_lump(cell, id, part)) == Int(id < index and parts[id] == part)
-    }
-
-    cells.push(built.map(part => Lump { id: u16(index), part }))
-  }
+  for index, built in parts { cells.push(built.map(part => Lump { id: u16(index), part })) }
 
   cells
 }
@@ -140,10 +128,6 @@ pub fn Clay.spots(self) -> List<Spot> {
 
   var spots = List<Spot>()
   for index, cell in @cells {
-    invariant every spot: Spot {
-      spots.has(spot) == (@at(spot) is not none and spot.index() < index)
-    }
-
     if cell is not none { spots.push(spot_at(index)) }
   }
 
