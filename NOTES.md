@@ -9,11 +9,12 @@
 ## Rules that must always hold
 1. No clay is created or lost. Every lump that set off is on the house or stuck to the roadside.
 2. Whatever comes off stays stuck to the roadside.
-3. The house keeps every dent that it collects.
+3. The house keeps every dent and streak that it collects, each on its own lump.
 4. The sleeper arrives unharmed: no clay gets into the bed, and the walls around it never open.
 5. Every mishap works on the shape that the last one left, so order matters.
 6. The house arrives in one piece, with its door, and the owner steps out from wherever that is.
 7. The same seed and the same hazards make the same trip.
+8. Each frame shows the clay as it is then, and a caption that says what became of it is true.
 
 ## Other rules
 - The shape depends only on the hazards and their order. The seed chooses hazards, and places the
@@ -30,6 +31,11 @@
 - A dent is a mark on a lump, and goes wherever the lump does. A later hazard may fill in a hollow.
 - After each blow, a loose piece of up to 8 lumps falls to the roadside. A larger one, or one with
   any door in it, hangs on by a string. What's shoved out of the space above the truck comes off too.
+- No clay gets into the cab.
+- A wobble never takes a lump out of the picture. A pothole or the crane may lift the top of a tall
+  house out of it for a moment, and props, letters and newer heaps may stand in front of clay.
+- A goose's hole is only called goose-shaped if it has at least 14 of the goose's 21 lumps. If a
+  bent house doesn't give a hazard its usual result, the caption says so.
 - The bedroom never moves, so enough hazards wear the house down to that and the door.
 - If the door has been smeared into several patches, the owner comes out of the thickest. If that's
   too high to step from, the crane lets him down.

@@ -34,22 +34,40 @@ five takes about two minutes, and its last line says how to see it again.
 `--plain`, or setting `NO_COLOR`, draws in ASCII.
 
 ## What's proved, and what's tested
-Only src/clay.stet can change a lump of clay, and these are proved there:
-- **No clay is created or lost.** For each color, the lumps on the house and on the roadside add up
-  to what the house was built with.
-- **The sleeper is unharmed.** No clay gets into the bed, and the walls around it never open. That
-  the house starts out that way is checked at run time.
-- **No piece of the door comes off.**
-- **No operation on the clay takes anything back from the roadside,** or lowers the number of dented
-  or streaked lumps, counting those that have come off. That a trip carries the same clay from one
-  hazard to the next is only tested.
+These are proved, for any hazards in any order, and for any hazard that's added later:
+- **No clay is created or lost.** Each lump that set off is in exactly one place, on the house or on
+  the roadside, and is still its own color. There are no others.
+- **It's the same clay all the way.** There's one trip, and only a hazard changes its clay. Each
+  hazard starts from the shape that the last one was seen to leave, and is told nothing else, such
+  as the seed.
+- **Each lump keeps its dent and its streak,** and what has come off stays on the roadside, from
+  each frame to the next.
+- **The sleeper is unharmed.** From the start, no clay is in the bed, and no gap touches it. No clay
+  gets into the cab either.
+- **No piece of the door comes off,** and the spot that's picked as the doorstep is part of it.
+- **The house stays in one piece** in each frame. That the neat house starts out that way is only
+  tested, and so is that sticking the loose pieces back on always finishes.
+- **The house that's drawn is that clay,** on the road and in its lot. Drawing it paints a pixel for
+  each lump that's in shot, and none on the bed. The proof stops there: the choice of colors, where
+  the house is put, what's drawn over it and the printing are only tested.
+- **When the seed picks a hazard,** it picks one that has come up no more often than any other.
 
-The rest is only tested, much of it on generated trips: what each hazard does, that any two
-hazards leave the neat house differently in the other order, that the house stays in one piece,
-that the sleeper is seen in every frame on the road, that the owner steps out where the door is, and
-that a seed repeats its trip. Indexes and arithmetic are checked at run time.
+The proofs take the bed and the cab to be where src/plan.stet says. They don't show that the program
+never panics or hangs, and indexes and arithmetic are checked at run time.
+
+The rest is only tested, much of it on generated trips:
+- **The picture.** Tests read the colored lines back, and look for each lump that isn't behind a
+  prop or a letter, for the whole sleeper, and for each new heap by the roadside. Dents are darker
+  and streaks are yellow, and main prints the frames in order.
+- **What each hazard does,** and that the caption which reports it is true, on the neat house and on
+  houses that up to 39 hazards have bent.
+- **Order matters:** any two hazards leave the neat house differently in the other order.
+- **The arrival.** The owner is drawn at the doorstep, and the caption says where that is.
+- The counts of lumps in the captions, the sky, the pauses, reading the route, and that a seed
+  repeats its trip.
 
 ## The code
 src/plan.stet draws the neat house, src/knead.stet has the ways to work clay, and each file in
-src/hazards/ is one scene made of those. To add a hazard, write its scene, and list it in
-src/hazard.stet and in the help in src/main.stet.
+src/hazards/ is one scene made of those, by way of src/scene.stet. To add a hazard, write its scene,
+list it in src/hazard.stet and in the help in src/main.stet, and say in src/hazard.tests what it does
+to a bent house.
