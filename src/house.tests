@@ -74,3 +74,8 @@ test "a wobble hides no lump, even at the edge of the picture" {
   clay.swap(Spot { x: 19, y: 0 }, Spot { x: 63, y: 27 })
   expect pixels_of(clay, each(-2.6, 0.0, 2.6)) == clay.spots().size
 }
+
+test "the top of the house leans the way that it sways" {
+  clay = Clay.new()
+  expect lean(clay, 2.0, 17) == 2 and lean(clay, -2.0, 17) == -2 and lean(clay, 2.0, 12) == 1
+}
