@@ -143,6 +143,19 @@ test "a smear that reaches the edge of the picture stays in it" {
   expect_frames_show_clay(each(0..4), [:toll, :toll, :bridge])
 }
 
+test "a heap doesn't hide the one that fell just before it" {
+  var trip = Trip.new(0)
+  _ = trip.meet(:stop)
+  earlier = trip.clay.roadside.size
+  _ = trip.meet(:stop)
+
+  // Back up to where the truck stood for the second duck, and shed clay twice.
+  trip.shot.distance -= 100
+  shot = trip.shot
+  screen = Screen.of(trip.film(Beat { pause: 0s }).picture)
+  expect_heap(screen, shot, trip.clay.roadside[earlier..], scenery.road_level)
+}
+
 test "what comes off is seen by the roadside, and is counted at the end" {
   var trip = Trip.new(0)
   verge =
