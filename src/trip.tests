@@ -1,3 +1,4 @@
+import ./canvas { Color }
 import ./helpers { Screen, after }
 import ./plan { Spot }
 
@@ -99,9 +100,27 @@ fn expect_heap(screen: Screen, shot: Shot, lumps: [Lump], rows: Int) {
   }
 }
 
+// Each place by the road where a lump has been seen, and the colors that the lump may have.
+data Verge { seen: Map<Spot, List<Color>> = Map() }
+
+// Expects each lump that fell earlier to be where it fell, and each new one in a place of its own.
+fn Verge.expect_stuck(edit self, screen: Screen, shot: Shot, fallen: [Lump]) {
+  known = @seen.size
+  for y in 0..scenery.road_level {
+    for x in 0..canvas.width {
+      place = Spot { x: x + shot.distance, y }
+      colors = @seen.get(place) else fallen.map(lump => house.color_of(lump, 0.0))
+      alike = colors.filter(color => screen.color(x, y) == shot.lit(color, x, y))
+      if alike.is_empty() { expect not @seen.has(place) } else { @seen[place] = alike }
+    }
+  }
+
+  expect @seen.size == known + fallen.size
+}
+
 // Reads each printed frame back, and compares it with the clay as it should be at that moment.
 fn expect_frames_show_clay(seed: Int, route: [Hazard]) {
-  var trip = Trip.new(seed), clay = Clay.new()
+  var trip = Trip.new(seed), clay = Clay.new(), verge = Verge {}
   var camera = Trip.new(seed)  // It follows a frame behind, to say what the light was.
   for hazard in route {
     action = hazard.scene(clay)
@@ -113,7 +132,9 @@ fn expect_frames_show_clay(seed: Int, route: [Hazard]) {
       origin = Spot { x: 0, y: deck_level + beat.jump }
       screen.expect_house(camera.shot, now, origin, beat.props)
       screen.expect_sleeper(camera.shot, origin)
-      expect_heap(screen, camera.shot, now.roadside[clay.roadside.size..], scenery.road_level)
+      fallen = now.roadside[clay.roadside.size..]
+      expect_heap(screen, camera.shot, fallen, scenery.road_level)
+      verge.expect_stuck(screen, camera.shot, fallen)
       if at < action.beats.size {
         expect frames[at].caption == beat.caption and frames[at].pause == beat.pause
       }
