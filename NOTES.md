@@ -33,7 +33,8 @@
   any door in it, hangs on by a string. What's shoved out of the space above the truck comes off too.
 - No clay gets into the cab.
 - A wobble never takes a lump out of the picture. A pothole or the crane may lift the top of a tall
-  house out of it for a moment, and props, letters and newer heaps may stand in front of clay.
+  house out of it for a moment, and props and letters may stand in front of clay.
+- Clay that falls where some already lies piles up around it, and hides none of it.
 - A goose's hole is only called goose-shaped if it has at least 14 of the goose's 21 lumps. If a
   bent house doesn't give a hazard its usual result, the caption says so.
 - The bedroom never moves, so enough hazards wear the house down to that and the door.

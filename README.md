@@ -57,8 +57,8 @@ never panics or hangs, and indexes and arithmetic are checked at run time.
 
 The rest is only tested, much of it on generated trips:
 - **The picture.** Tests read the colored lines back, and look for each lump that isn't behind a
-  prop or a letter, for the whole sleeper, and for each new heap by the roadside. Dents are darker
-  and streaks are yellow, and main prints the frames in order.
+  prop or a letter, for the whole sleeper, and for each fallen lump in the place where it stuck.
+  Dents are darker and streaks are yellow, and main prints the frames in order.
 - **What each hazard does,** and that the caption which reports it is true, on the neat house and on
   houses that up to 39 hazards have bent.
 - **Order matters:** any two hazards leave the neat house differently in the other order.

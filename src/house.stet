@@ -142,23 +142,12 @@ pub fn draw_snores(edit picture: Canvas, shot: Shot, right: Int, up: Int) {
   }
 }
 
-// Draws lumps as a mound around `middle`, that grows no wider or taller than `room`.
-pub fn draw_heap(
-  edit picture: Canvas,
-  shot: Shot,
-  lumps: [Lump],
-  middle: Int,
-  base: Int,
-  room: (Int, Int),
-) {
-  (wide, tall) = room
+// The places in a heap around x = 0, in the order that they fill up.
+pub fn mound(wide: Int, tall: Int) -> List<Spot> {
   var places = List<Spot>()
   for y in 0..tall {
     for x in -wide / 2..wide / 2 { places.push(Spot { x, y }) }
   }
 
-  places.sort_by(place => (2 * place.x + 1).abs() + 2 * place.y)
-  for at, lump in lumps {
-    draw_lump(edit picture, shot, middle + places[at].x, base + places[at].y, lump)
-  }
+  places.sorted_by(place => (2 * place.x + 1).abs() + 2 * place.y)
 }

@@ -6,14 +6,19 @@ import ./frame { Frame }
 import ./hazard { Hazard }
 import ./house
 import ./paints { Shot, draw_props }
+import ./plan { Spot }
 import ./scene { Beat }
 import ./scenery { deck_level }
 
-// A run of the roadside's lumps that came off together, and how far along the road that was.
-data Spill { hazard: Hazard, from: Int, to: Int, distance: Int }
+// What knocked a lump off, and where it stuck. `place.x` is measured along the whole road.
+data Fall { hazard: Hazard, place: Spot }
 
 // It's unique, so that nobody can keep a copy and go back to it.
-pub unique type Trip { pub readonly clay: Clay, shot: Shot, spills: List<Spill> }
+pub unique type Trip {
+  pub readonly clay: Clay,
+  shot: Shot,
+  falls: List<Fall>,  // one for each of the roadside's lumps, in the same order
+}
   // The same clay is carried all the way, and only a hazard changes it.
   claim every method { @clay.comes_from(old @clay) }
   claim every method except [meet, carry_on] { @clay == old @clay }
@@ -24,7 +29,7 @@ pub unique type Trip { pub readonly clay: Clay, shot: Shot, spills: List<Spill> 
 pub fn Trip.new(seed: Int) -> Trip {
   claim result.clay == Clay.new()
 
-  Trip { clay: Clay.new(), shot: Shot { seed, number: 0, distance: 0, warmth: 0.0 }, spills: [] }
+  Trip { clay: Clay.new(), shot: Shot { seed, number: 0, distance: 0, warmth: 0.0 }, falls: [] }
 }
 
 // Nobody knows how long the trip will be, so the sky only ever gets part of the way to full day.
@@ -33,8 +38,6 @@ fn Trip.drive(edit self, pixels: Int) {
   @shot.distance += pixels
   @shot.warmth += (0.9 - @shot.warmth) / 30.0
 }
-
-fn Trip.lumps_of(self, spill: Spill) -> [Lump] { @clay.roadside[spill.from..spill.to] }
 
 fn Trip.film(edit self, beat: Beat) -> Frame {
   // The house in the picture is the clay as it is now, and no other.
@@ -51,17 +54,9 @@ fn Trip.film(edit self, beat: Beat) -> Frame {
   house.draw_house(edit picture, @shot, @clay, 0, level, beat.sway + 0.6 * @shot.boil(0, 61))
   draw_props(edit picture, @shot, beat.props)
   house.draw_snores(edit picture, @shot, 0, level)
-  for spill in @spills {
-    middle = 30 + spill.distance - @shot.distance
-    if middle < -canvas.width { continue }
-    house.draw_heap(
-      edit picture,
-      @shot,
-      @lumps_of(spill),
-      middle,
-      0,
-      (canvas.width, scenery.road_level),
-    )
+  for at, lump in @clay.roadside {
+    place = @falls[at].place
+    house.draw_lump(edit picture, @shot, place.x - @shot.distance, place.y, lump)
   }
 
   @drive(beat.drive)
@@ -92,11 +87,15 @@ fn Trip.carry_on(edit self, clay: Clay, hazard: Hazard) {
   proved require clay.comes_from(@clay), clay.is_one_piece()
   claim @clay == clay
 
-  from = @clay.roadside.size
+  fallen = clay.roadside.size - @clay.roadside.size
   @clay = clay
-  if clay.roadside.size > from {
-    @spills.push(Spill { hazard, from, to: clay.roadside.size, distance: @shot.distance })
-  }
+
+  // It falls beside the truck, and piles up around whatever is there already.
+  taken = Set.of(@falls.map(fall => fall.place))
+  free = house.mound(canvas.width, scenery.road_level)
+    .map(place => place.moved(30 + @shot.distance, 0))
+    .filter(place => not taken.has(place))
+  for place in free[..fallen] { @falls.push(Fall { hazard, place }) }
 }
 
 pub fn Trip.meet(edit self, hazard: Hazard) -> List<Frame> {
@@ -129,15 +128,17 @@ pub fn Trip.meet(edit self, hazard: Hazard) -> List<Frame> {
 // All that has come off, in a heap for each kind of hazard, and a count of all the clay.
 fn Trip.look_back(self) -> Frame {
   var heaps = Map<Hazard, List<Lump>>()
-  for spill in @spills {
-    heaps.get_or_insert(spill.hazard, []).extend(@lumps_of(spill))
-  }
+  for at, lump in @clay.roadside { heaps.get_or_insert(@falls[at].hazard, []).push(lump) }
 
+  mound = house.mound(8, canvas.height - 2)
   var picture = scenery.backdrop(@shot), position = 0
   for hazard, lumps in heaps {
     middle = (2 * position + 1) * canvas.width / (2 * heaps.size)
     position += 1
-    house.draw_heap(edit picture, @shot, lumps, middle, 2, (8, canvas.height - 2))
+    for at, lump in lumps {
+      house.draw_lump(edit picture, @shot, middle + mound[at].x, 2 + mound[at].y, lump)
+    }
+
     label = hazard.name
     left = (middle - label.size / 2).clamp(0, canvas.width - label.size)
     picture.write(left, 0, label, canvas.rgb(0xfff6e6))

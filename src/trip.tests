@@ -1,6 +1,5 @@
 import ./canvas { Color }
 import ./helpers { Screen, after }
-import ./plan { Spot }
 
 fn all_lumps(clay: Clay) -> List<Lump> { clay.cells.filter_map(cell => cell) + clay.roadside }
 
