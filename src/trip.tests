@@ -189,6 +189,19 @@ test "what comes off is seen by the roadside, and is counted at the end" {
   expect last.contains("Of 316 lumps of clay, 271 are aboard and 45 stuck to the roadside.")
 }
 
+// The words under the heaps in the last look back.
+fn labels(trip: Trip) -> List<Text> {
+  lines = trip.look_back().picture.lines(:plain)
+  lines[lines.size - 1].words().map(word => "{word}")
+}
+
+test "the two longest labels don't run together" {
+  route: List<Hazard> = [:bridge, :toll, :stop, :pothole, :roundabout, :hay, :goose, :thumb]
+  var trip = Trip.new(0)
+  for hazard in route { _ = trip.meet(hazard) }
+  expect labels(trip) == route.map(hazard => "{hazard.name}")
+}
+
 test "the house wobbles and the clay boils, even while nothing happens" {
   var trip = Trip.new(5)
   pictures = [0, 1, 2].map(_ => trip.film(Beat { pause: 1s }).text(:colored))
