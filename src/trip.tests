@@ -202,6 +202,23 @@ test "the two longest labels don't run together" {
   expect labels(trip) == route.map(hazard => "{hazard.name}")
 }
 
+test "any two labels can be read side by side, anywhere in a full row of heaps" {
+  set_time_limit(120s)
+  var trip = Trip.new(0)
+  _ = trip.meet(:goose)
+  left = each(Hazard.all)
+  for right in Hazard.all.filter(hazard => hazard != left) {
+    others = Hazard.all.filter(hazard => hazard != left and hazard != right)
+    for position in 0..=others.size {
+      kinds = [copy others[..position], [left, right], copy others[position..]].join([])
+
+      // Share the blame for the goose's lumps among all of the hazards.
+      for at, edit fall in trip.falls { fall.hazard = kinds[at % kinds.size] }
+      expect labels(trip) == kinds.map(hazard => "{hazard.name}")
+    }
+  }
+}
+
 test "the house wobbles and the clay boils, even while nothing happens" {
   var trip = Trip.new(5)
   pictures = [0, 1, 2].map(_ => trip.film(Beat { pause: 1s }).text(:colored))
