@@ -125,23 +125,28 @@ pub fn Trip.meet(edit self, hazard: Hazard) -> List<Frame> {
   frames
 }
 
+const heap_width = 8
+
+// How wide a heap is in the last look back, with its label.
+fn room_for(hazard: Hazard) -> Int { max(heap_width, hazard.name.size) }
+
 // All that has come off, in a heap for each kind of hazard, and a count of all the clay.
 fn Trip.look_back(self) -> Frame {
   var heaps = Map<Hazard, List<Lump>>()
   for at, lump in @clay.roadside { heaps.get_or_insert(@falls[at].hazard, []).push(lump) }
 
-  mound = house.mound(8, canvas.height - 2)
-  var picture = scenery.backdrop(@shot), position = 0
+  mound = house.mound(heap_width, canvas.height - 2)
+  spare = canvas.width - heaps.keys().sum(hazard => room_for(hazard))
+  var picture = scenery.backdrop(@shot), position = 0, used = 0
   for hazard, lumps in heaps {
-    middle = (2 * position + 1) * canvas.width / (2 * heaps.size)
+    middle = used + room_for(hazard) / 2 + (2 * position + 1) * spare / (2 * heaps.size)
     position += 1
+    used += room_for(hazard)
     for at, lump in lumps {
       house.draw_lump(edit picture, @shot, middle + mound[at].x, 2 + mound[at].y, lump)
     }
 
-    label = hazard.name
-    left = (middle - label.size / 2).clamp(0, canvas.width - label.size)
-    picture.write(left, 0, label, canvas.rgb(0xfff6e6))
+    picture.write(middle - hazard.name.size / 2, 0, hazard.name, canvas.rgb(0xfff6e6))
   }
 
   set_off = Clay.new().spots().size
