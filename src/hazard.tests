@@ -329,3 +329,8 @@ test "a caption owns up when a bent house doesn't do as the neat one does" {
       """,
   )
 }
+
+test "the driver isn't promised shade that a bridge then takes away" {
+  expect after([:stop, :bridge, :bridge]).spots().all(spot => spot.x < plan.cab_back)
+  expect beat_with(Hazard.stop.scene(Clay.new()), "finish the trip in the shade") is none
+}
