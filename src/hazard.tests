@@ -268,6 +268,9 @@ fn expect_true_story(route: [Hazard]) {
       :thumb => expect_thumb(clay, action)
     }
 
+    // A hazard isn't told what comes after it, so it can't know how anything will end up.
+    for (_, beat) in action.beats { expect not beat.caption.words().has("will") }
+
     clay = action.clay
   }
 }
