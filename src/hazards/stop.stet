@@ -64,7 +64,7 @@ pub fn play(edit scene: Scene) {
 
   scene.crumble(Spot { x: 61, y: 2 }, 2)
   scene.show(Beat {
-    caption: "The duck goes on its way. The driver will finish the trip in the shade.\nInside, the owner dreams of a diving board.",
+    caption: "The duck goes on its way. The driver is now in the shade.\nInside, the owner dreams of a diving board.",
     pause: 3400ms,
     props: duck_at(73),
     drive: 11,
