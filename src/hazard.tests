@@ -291,9 +291,13 @@ test "the story is true when a hazard comes again and again" {
   expect_true_story(List.filled(20, each(Hazard.all)))
 }
 
+fn route_of(names: Str) -> List<Hazard> {
+  names.words().map(name => Hazard.from_name(name) else panic("no such hazard"))
+}
+
 // One of the captions of the last of these hazards has these words.
 fn expect_told(words: Str, names: Str) {
-  route = names.words().map(name => Hazard.from_name(name) else panic("no such hazard"))
+  route = route_of(names)
   expect_true_story(route)
   expect beat_with(route[route.size - 1].scene(after(route[..route.size - 1])), words) is not none
 }
@@ -336,4 +340,14 @@ test "a caption owns up when a bent house doesn't do as the neat one does" {
 test "the driver isn't promised shade that a bridge then takes away" {
   expect after([:stop, :bridge, :bridge]).spots().all(spot => spot.x < plan.cab_back)
   expect beat_with(Hazard.stop.scene(Clay.new()), "finish the trip in the shade") is none
+}
+
+test "a hay cart leaves some yellow, even on a house that's mostly door" {
+  set_time_limit(120s)
+  route = route_of("""
+    goose stop bridge bridge bridge goose goose stop stop goose bridge goose bridge goose stop
+    toll bridge bridge goose roundabout pothole hay
+    """)
+  expect lumps_where(after(route), _ => true)
+    .any(lump => lump.is_streaked and not lump.part.is_door())
 }
