@@ -192,8 +192,12 @@ fn expect_stop(before: Clay, action: Scene) {
   for x in 46..50 { expect action.clay.spots().any(spot => spot.x == x) }
 }
 
+// A streak doesn't show on the door.
+fn is_yellow(lump: Lump) -> Bool { lump.is_streaked and not lump.part.is_door() }
+
 fn expect_hay(before: Clay, action: Scene) {
-  streak = action.clay.spots().filter(spot => action.clay.at(spot)?.is_streaked == true)
+  streak =
+    action.clay.spots().filter(spot => action.clay.at(spot) is some(lump) and is_yellow(lump))
   expect Set.of(streak.map(spot => spot.x)).size >= 6
 
   // A house that's mostly clean gets more of it, though some rows are out of any cart's reach.
@@ -284,6 +288,17 @@ test "the story is true until the house is worn down" (seed: Int) {
   set_time_limit(120s)
   var rng = random.new(seed)
   expect_true_story(List.filled_by(40, _ => Hazard.all[rng.below(Hazard.all.size)]))
+}
+
+// In a random route, an early cart has nearly always left a streak already.
+test "the first hay cart leaves a streak, however late it comes" (seed: Int) {
+  set_time_limit(120s)
+  var rng = random.new(seed), clay = Clay.new()
+  others = Hazard.all.filter(hazard => hazard != :hay)
+  for _ in 0..40 {
+    clay = others[rng.below(others.size)].scene(clay).clay
+    expect_hay(clay, Hazard.hay.scene(clay))
+  }
 }
 
 test "the story is true when a hazard comes again and again" {
