@@ -35,6 +35,8 @@
 - A wobble never takes a lump out of the picture. A pothole or the crane may lift the top of a tall
   house out of it for a moment, and props and letters may stand in front of clay.
 - Clay that falls where some already lies piles up around it, and hides none of it.
+- A streak barely shows on the door. If a hay cart would leave fewer than 6 columns of yellow on a
+  worn house, it brushes the bedroom too.
 - A goose's hole is only called goose-shaped if it has at least 14 of the goose's 21 lumps. If a
   bent house doesn't give a hazard its usual result, the caption says so.
 - The bedroom never moves, so enough hazards wear the house down to that and the door.

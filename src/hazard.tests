@@ -357,12 +357,20 @@ test "the driver isn't promised shade that a bridge then takes away" {
   expect beat_with(Hazard.stop.scene(Clay.new()), "finish the trip in the shade") is none
 }
 
+test "a hay cart leaves a streak, even if what it brushed first comes off" {
+  set_time_limit(120s)
+  expect_true_story(route_of("""
+    bridge stop goose goose stop thumb stop bridge bridge pothole stop stop roundabout toll toll
+    roundabout stop stop goose goose roundabout bridge bridge stop pothole thumb roundabout bridge
+    roundabout toll stop pothole hay
+    """))
+}
+
 test "a hay cart leaves some yellow, even on a house that's mostly door" {
   set_time_limit(120s)
   route = route_of("""
     goose stop bridge bridge bridge goose goose stop stop goose bridge goose bridge goose stop
     toll bridge bridge goose roundabout pothole hay
     """)
-  expect lumps_where(after(route), _ => true)
-    .any(lump => lump.is_streaked and not lump.part.is_door())
+  expect lumps_where(after(route), _ => true).any(lump => is_yellow(lump))
 }

@@ -1,5 +1,6 @@
 // A hay cart brushes past, and leaves a yellow streak on whatever is at its height.
-import ../knead { pick }
+import ../clay { Clay }
+import ../knead { is_door, pick }
 import ../paints { Prop }
 import ../plan { Spot }
 import ../scene { Beat, Scene }
@@ -48,10 +49,22 @@ fn brush(edit scene: Scene, row: Int, from_x: Int) {
   }
 }
 
+// How many columns of the house have yellow in them. The door doesn't turn yellow.
+fn streak_width(clay: Clay) -> Int {
+  yellow =
+    clay.spots().filter(spot => clay.at(spot)?.is_streaked == true and not is_door(clay, spot))
+  Set.of(yellow.map(spot => spot.x)).size
+}
+
+const narrowest_streak = 6
+
+// At this height, the cart brushes the whole of the bedroom's ceiling, which is always there.
+const lowest_row = 4
+
 pub fn play(edit scene: Scene) {
   // Each cart is loaded to wherever the house is cleanest.
   clean = scene.clay.spots().filter(spot => scene.clay.at(spot)?.is_streaked == false)
-  row = [8, 12, 16, 4].max_by(row => clean.count(spot => is_brushed(row, spot)))
+  row = [8, 12, 16, lowest_row].max_by(row => clean.count(spot => is_brushed(row, spot)))
     else panic("there are rows")
   scene.show(Beat {
     caption: "A hay cart, coming the other way.\nEach driver feels that he has left plenty of room.",
@@ -75,6 +88,10 @@ pub fn play(edit scene: Scene) {
   })
 
   scene.crumble(Spot { x: 8, y: row + 3 }, 1)
+  scene.settle()
+
+  // On a worn house, the top of the load may have met only the door, or clay that has come off.
+  if streak_width(scene.clay) < narrowest_streak { brush(edit scene, lowest_row, 0) }
   scene.show(Beat {
     caption: "The house has a yellow streak. Both drivers wave.\nInside, the owner very nearly sneezes.",
     pause: 3200ms,
