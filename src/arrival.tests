@@ -56,6 +56,11 @@ test "a stray piece of the door isn't taken for the door" {
   expect 32 <= doorstep(clay).x <= 35 and doorstep(clay).y == 0
 }
 
+test "a scatter of crumbs isn't taken for the door" {
+  clay = after([:pothole, :thumb, :bridge, :stop, :stop, :roundabout])
+  expect doorstep(clay).neighbors().any(next => is_door(clay, next))
+}
+
 test "the neighbors' houses are exactly like the one that set off" {
   row = arrive(after([:bridge]))[0].picture.lines(:plain)
   expect row.has(" %%%%%%#########DDDD#=====".repeat(3))
