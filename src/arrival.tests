@@ -1,3 +1,4 @@
+import random
 import ./hazard { Hazard }
 import ./helpers { Screen, after }
 
@@ -13,9 +14,41 @@ test "the caption says where the door has ended up" {
   expect whereabouts(after([:stop, :stop])) == "out in front, in midair"
 }
 
-fn expect_owner_at_door(clay: Clay) {
+// How many lumps of door are joined to this one, by spreading until nothing changes.
+fn patch_size(clay: Clay, start: Spot) -> Int {
+  door = clay.spots().filter(spot => is_door(clay, spot))
+  var patch = Set.of([start]), size = 0
+  while patch.size > size {
+    size = patch.size
+    for spot in door {
+      if spot.neighbors().any(next => patch.has(next)) { patch.add(spot) }
+    }
+  }
+
+  size
+}
+
+// It's a crumb of the door only if there's no larger piece to be had.
+fn expect_good_doorstep(clay: Clay) {
   step = doorstep(clay)
+  size = patch_size(clay, step)
   expect is_door(clay, step)
+  expect size >= 5
+    or clay.spots().all(spot => not is_door(clay, spot) or patch_size(clay, spot) <= size)
+}
+
+test "the doorstep is a good one at each stage of a long trip" (seed: Int) {
+  set_time_limit(120s)
+  var rng = random.new(seed), clay = Clay.new()
+  for _ in 0..30 {
+    clay = Hazard.all[rng.below(Hazard.all.size)].scene(clay).clay
+    expect_good_doorstep(clay)
+  }
+}
+
+fn expect_owner_at_door(clay: Clay) {
+  expect_good_doorstep(clay)
+  step = doorstep(clay)
 
   frames = arrive(clay)
   opening =
