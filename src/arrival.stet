@@ -1,4 +1,5 @@
 // The house is lowered into its street, and the owner steps out for the paper.
+import graph
 import ./canvas { Canvas, rgb }
 import ./clay { Clay }
 import ./frame { Frame }
@@ -13,13 +14,19 @@ const ground = 6
 // Where the stage begins in the picture, when the house is in the middle lot.
 const lot = house_width - house_back
 
+// How much door is around this lump of it, and joined to it.
+fn thickness(clay: Clay, lump: Spot) -> Int {
+  patch = graph.reachable([lump], spot => spot.neighbors().filter(next => is_door(clay, next)))
+  patch.count(other => other.distance(lump) < 2.5)
+}
+
 // The foot of the thickest patch of door, since a hazard may have smeared some of it elsewhere.
 pub fn doorstep(clay: Clay) -> Spot {
   claim is_door(clay, result) and not is_door(clay, result.moved(0, -1))
 
   door = clay.spots().filter(spot => is_door(clay, spot))
-  var step = door.max_by(spot => door.count(other => other.distance(spot) < 2.5))
-    else panic("the door is always on the house")
+  var step =
+    door.max_by(spot => thickness(clay, spot)) else panic("the door is always on the house")
   while is_door(clay, step.moved(0, -1)) { step = step.moved(0, -1) }
   step
 }
