@@ -14,6 +14,13 @@ test "the caption says where the door has ended up" {
   expect whereabouts(after([:stop, :stop])) == "out in front, in midair"
 }
 
+test "a door that hangs off the back isn't said to be on top of the house" {
+  clay = after([:thumb, :pothole, :bridge, :roundabout, :toll])
+  step = doorstep(clay)
+  expect clay.spots().all(spot => spot.x != step.x or spot.y >= step.y)
+  expect whereabouts(clay).contains("midair")
+}
+
 // How many lumps of door are joined to this one, by spreading until nothing changes.
 fn patch_size(clay: Clay, start: Spot) -> Int {
   door = clay.spots().filter(spot => is_door(clay, spot))
