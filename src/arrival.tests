@@ -44,12 +44,31 @@ fn expect_good_doorstep(clay: Clay) {
     or clay.spots().all(spot => not is_door(clay, spot) or patch_size(clay, spot) <= size)
 }
 
-test "the doorstep is a good one at each stage of a long trip" (seed: Int) {
+fn expect_door_is(clay: Clay, place: Str) {
+  step = doorstep(clay)
+  column = clay.spots().filter(spot => spot.x == step.x and not is_door(clay, spot))
+  expect match place {
+    "on the ground floor, of all places" => step.y <= 2 and step.x > 31
+    "around the back" => step.y <= 2 and step.x < 23
+    "halfway up the wall" => 2 < step.y < 7
+    "upstairs" => step.y >= 7 and column.any(spot => spot.y > step.y)
+    "on top of the house" => step.y >= 7 and column.all(spot => spot.y < step.y)
+    "out in front, in midair" => step.x > 31
+    "out at the back, in midair" => step.x < 23
+    else => false
+  }
+
+  // Off the ground, it's in midair exactly when there's no house beneath it.
+  expect place.contains("midair") == (step.y > 2 and column.all(spot => spot.y > step.y))
+}
+
+test "the doorstep and its caption are right at each stage of a long trip" (seed: Int) {
   set_time_limit(120s)
   var rng = random.new(seed), clay = Clay.new()
   for _ in 0..30 {
     clay = Hazard.all[rng.below(Hazard.all.size)].scene(clay).clay
     expect_good_doorstep(clay)
+    expect_door_is(clay, whereabouts(clay))
   }
 }
 
@@ -68,17 +87,8 @@ fn expect_owner_at_door(clay: Clay) {
   expect captions.contains("He strolls") == (step.y <= 2)
   expect captions.contains("The crane driver") == (step.y > 2)
 
-  column = clay.spots().filter(spot => spot.x == step.x and not is_door(clay, spot))
   place = captions.cut_text("front door.\nIt is ").1?.cut('.').0 else panic("no door was opened")
-  expect match place {
-    "on the ground floor, of all places" => step.y <= 2 and step.x > 31
-    "around the back" => step.y <= 2 and step.x < 23
-    "halfway up the wall" => 2 < step.y < 7
-    "upstairs" => step.y >= 7 and column.any(spot => spot.y > step.y)
-    "on top of the house" => step.y >= 7 and column.all(spot => spot.y < step.y)
-    "out in front, in midair" => step.x > 31 and column.all(spot => spot.y > step.y)
-    else => false
-  }
+  expect_door_is(clay, place)
 }
 
 test "the owner steps out from the door, wherever it is" {
