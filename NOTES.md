@@ -40,5 +40,5 @@
 - A goose's hole is only called goose-shaped if it has at least 14 of the goose's 21 lumps. If a
   bent house doesn't give a hazard its usual result, the caption says so.
 - The bedroom never moves, so enough hazards wear the house down to that and the door.
-- If the door has been smeared into several patches, the owner comes out of the thickest. If that's
-  too high to step from, the crane lets him down.
+- If the door has been smeared into several patches, the owner comes out of the thickest. Lumps that
+  only lie near each other aren't a patch. If it's too high to step from, the crane lets him down.

@@ -36,13 +36,13 @@ const longest_step = 2
 
 fn whereabouts(clay: Clay) -> Str {
   step = doorstep(clay)
-  is_covered =
-    clay.spots().any(spot => spot.x == step.x and spot.y > step.y and not is_door(clay, spot))
-  is_supported = clay.spots().any(spot => spot.x == step.x and spot.y < step.y)
+  column = clay.spots().filter(spot => spot.x == step.x and not is_door(clay, spot))
+  is_covered = column.any(spot => spot.y > step.y)
+  is_supported = column.any(spot => spot.y < step.y)
   if step.y <= longest_step {
     if step.x < plan.bed.x { "around the back" } else { "on the ground floor, of all places" }
-  } else if step.x > plan.footing.x and not is_supported {
-    "out in front, in midair"
+  } else if not is_supported {
+    if step.x < plan.bed.x { "out at the back, in midair" } else { "out in front, in midair" }
   } else if step.y >= 7 {
     if is_covered { "upstairs" } else { "on top of the house" }
   } else {
