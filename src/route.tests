@@ -6,6 +6,15 @@ test "hazards are named as in a sentence, or by one word" {
   expect parse("home bridge") fails :too_late("bridge")
 }
 
+test "a hazard that's named by the wrong half of its title isn't dropped in silence" {
+  expect parse("bridge, then the booth and the cart") fails :unknown("booth")
+}
+
+test "the hazards can be named as the spec names them" {
+  expect parse("A low bridge, a toll booth, a hard stop, and a passing hay cart")
+    == [:meet(:bridge), :meet(:toll), :meet(:stop), :meet(:hay)]
+}
+
 test "each hazard goes by its name and its title" {
   hazard = each(Hazard.all)
   expect parse(hazard.name) == [:meet(hazard)]
