@@ -21,6 +21,20 @@ test "each hazard goes by its name and its title" {
   expect parse(hazard.title) == [:meet(hazard)]
 }
 
+test "a line that mentions a hazard either meets it or is refused" (picks: [u8; 3]) {
+  known = Hazard.all.flat_map(hazard => hazard.title.words().list()) + ["the", "any"]
+  words = picks.map(pick => known[Int(pick) % known.size])
+  steps = parse(words.join(" ")) catch _ { return }
+  for hazard in Hazard.all {
+    if hazard.title.words().any(word => words.has(word)) { expect steps.has(:meet(hazard)) }
+  }
+}
+
+test "any list of names and titles is that list of hazards" (said: List<(Hazard, Bool)>) {
+  line = said.map(((hazard, in_full)) => if in_full { hazard.title } else { hazard.name }).join(" ")
+  expect parse(line) == said.map(((hazard, _)) => Step.meet(hazard))
+}
+
 test "the seed finishes a trip without repeating a hazard" (seed: Int, named: Hazard) {
   var route = Route.new(seed)
   expect route.follow(:meet(named)) == [named]
