@@ -22,8 +22,8 @@
 - The seed doesn't choose a hazard again until all of the others have come up as often.
 - If any hazard is named on the command line, standard input isn't read.
 - The end of the input means `home`, or `auto` if there hasn't been a hazard yet.
-- Capitals, commas, hyphens, "a", "the", "and" and "then" are ignored, and so are the other words of
-  a hazard's title, as in "low bridge".
+- Capitals, commas, hyphens, "a", "the", "and", "then" and "passing" are ignored. A hazard goes by
+  its name or its whole title, as in "bridge" or "low bridge". "Low" or "cart" alone is unknown.
 - An unknown word, or one after `auto` or `home`, is refused. On the command line, that exits with 2
   before the first frame. In a typed line, it's reported on standard error, none of that line
   happens, and the trip goes on. Input that can't be read exits with 1.

@@ -23,9 +23,17 @@ pub BadWord is Shown {
 }
 
 // These are skipped, so that "a low bridge, then the toll booth" is a route.
-fn is_filler(word: Str) -> Bool {
-  word is "a" | "the" | "and" | "then"
-    or Hazard.all.any(hazard => word != hazard.name and hazard.title.words().has(word))
+fn is_filler(word: Str) -> Bool { word is "a" | "the" | "and" | "then" | "passing" }
+
+// Whether this word is the rest of a title whose name is beside it, as "low" is in "low bridge".
+fn is_rest_of_title(words: [Str], at: Int) -> Bool {
+  Hazard.all.any(hazard => {
+    title = hazard.title.words().list()
+    offset = title.find(words[at]) else return false
+    words[at] != hazard.name
+      and offset <= at
+      and words[at - offset..].first_items(title.size) == title
+  })
 }
 
 table step_named(word: Str) -> Step? {
@@ -38,8 +46,9 @@ table step_named(word: Str) -> Step? {
 pub fn parse(line: Str) -> List<Step> {
   var steps = List<Step>()
   spaced = line.lower_ascii().replace(",", " ").replace("-", " ")
-  for word in spaced.words() {
-    if is_filler(word) { continue }
+  words = spaced.words().list()
+  for at, word in words {
+    if is_filler(word) or is_rest_of_title(words, at) { continue }
     if steps.last()?.ends_trip() == true { fail BadWord.too_late(word) }
     steps.push(step_named(word) else fail BadWord.unknown(word))
   }
