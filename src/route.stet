@@ -63,12 +63,13 @@ pub type Route { pub readonly met: List<Hazard>, pub readonly is_over: Bool, rng
 
 pub fn Route.new(seed: Int) -> Route { Route { met: [], is_over: false, rng: random.new(seed) } }
 
+spec fn is_rarest(hazard: Hazard, among: [Hazard]) -> Bool {
+  every other: Hazard { among.count(met => met == hazard) <= among.count(met => met == other) }
+}
+
 // No hazard comes up again until all of the others have come up as often.
 fn Route.choose(edit self) -> Hazard {
-  claim every other: Hazard {
-    @met.count(met => met == result) <= @met.count(met => met == other)
-  }
-
+  claim is_rarest(result, @met)
   claim @met == old @met
 
   counts = Hazard.all.map(hazard => @met.count(met => met == hazard))
@@ -84,6 +85,11 @@ pub fn Route.follow(edit self, step: Step) -> List<Hazard> {
     :any => result.size == 1
     :auto => @met.size == max((old @met).size, 5)
     :home => result.is_empty()
+  }
+
+  // Whatever the seed adds had come up no more often than any other hazard.
+  claim if step is :any | :auto {
+    every at in (old @met).size..@met.size { is_rarest(@met[at], @met[..at]) }
   }
 
   before = @met.size
