@@ -117,6 +117,13 @@ test "the neighbors' houses are exactly like the one that set off" {
   expect row.any(line => line.count("^".repeat(20)) == 3)
 }
 
+test "the neighbors are on both sides in every frame of the street" {
+  for frame in arrive(Clay.new()) {
+    eaves = frame.picture.lines(:plain)[canvas.rows - 1 - (ground + 11) / 2]
+    expect eaves.starts_with("^".repeat(22)) and eaves[2 * house_width..] == "^".repeat(22)
+  }
+}
+
 test "the house that's lowered into the street is the one that made the trip" {
   clay = after([:stop, :hay, each(Hazard.all)])
   frames = arrive(clay)

@@ -64,7 +64,9 @@ pub type Route { pub readonly met: List<Hazard>, pub readonly is_over: Bool, rng
 pub fn Route.new(seed: Int) -> Route { Route { met: [], is_over: false, rng: random.new(seed) } }
 
 spec fn is_rarest(hazard: Hazard, among: [Hazard]) -> Bool {
-  every other: Hazard { among.count(met => met == hazard) <= among.count(met => met == other) }
+  every other: Hazard {
+    among.count(met => met == hazard) <= among.count(met => met == other)
+  }
 }
 
 // No hazard comes up again until all of the others have come up as often.

@@ -224,3 +224,35 @@ test "the house wobbles and the clay boils, even while nothing happens" {
   pictures = [0, 1, 2].map(_ => trip.film(Beat { pause: 1s }).text(:colored))
   expect Set.of(pictures).size == 3
 }
+
+fn top_corner(frame: Frame) -> Color {
+  Screen.of(frame.picture).color(0, canvas.height - 1) else panic("no letter is up there")
+}
+
+test "the printed sky is plum at first, warmer after a hazard, and apricot at the end" (seed: Int) {
+  var trip = Trip.new(seed)
+  dawn = top_corner(trip.set_off()[0])
+  later = top_corner(trip.meet(:hay).last() else panic("no frames"))
+  day = top_corner(trip.arrive().last() else panic("no frames"))
+  expect dawn.green < dawn.blue < 110 and dawn.green < dawn.red < 110
+  expect dawn.red < later.red < day.red
+  expect day.red > 240 and day.red > day.green > day.blue
+}
+
+test "the printed roof lags as the truck sets off, and then overshoots" (seed: Int) {
+  var trip = Trip.new(seed)
+  chimneys = trip.set_off().map(frame => {
+    frame.picture.lines(:plain).filter_map(line => line.find('H')).first() else panic("no chimney")
+  })
+
+  expect chimneys[1] < 32 < chimneys[2]  // It was built at 32.
+}
+
+test "there are thumbprints on the roof and in the sky" (seed: Int) {
+  var trip = Trip.new(seed)
+  for frame in trip.set_off() {
+    screen = Screen.of(frame.picture)
+    expect any x in 18..36 { screen.glyph(x, deck_level + 12).letter == '@' }
+    expect any y in 22..38, x in 44..canvas.width { screen.glyph(x, y).letter == '@' }
+  }
+}
