@@ -5,6 +5,13 @@
   lumps that were already there.
 - **May the door come off?** The owner has to step out of it, so it's taken that it may go anywhere
   on the house, but never to the roadside.
+- **Should the whole house always be in the picture?** The crane's first frame cuts off the top of a
+  tall house in nearly half of five-hazard trips (`bridge toll`), and a pothole does in about one
+  in twenty (`bridge toll pothole`). It's taken that this looks like height. The alternative is to
+  lift a tall house less, which would flatten the pothole's big bump.
+- **May a string of clay pass behind the bridge or the thumb?** When a piece has nothing else to
+  hang on by, its string runs through the prop for a frame or two (`stop bridge`). The alternative
+  is to let the piece fall, which could take a whole roof, or the door.
 
 ## Rules that must always hold
 1. No clay is created or lost. Every lump that set off is on the house or stuck to the roadside.
@@ -27,6 +34,7 @@
 - An unknown word, or one after `auto` or `home`, is refused. On the command line, that exits with 2
   before the first frame. In a typed line, it's reported on standard error, none of that line
   happens, and the trip goes on. Input that can't be read exits with 1.
+- `--plain` has one letter for each two rows of clay, so it doesn't show every dent or streak.
 - Frames stay in color in a pipe, since the color is the picture.
 - A dent is a mark on a lump, and goes wherever the lump does. A later hazard may fill in a hollow.
 - After each blow, a loose piece of up to 8 lumps falls to the roadside. A larger one, or one with

@@ -6,6 +6,7 @@ it used to be, and he steps out for the paper from wherever the door has ended u
 
 ## Running it
 Build it with `stet build`. It wants a terminal of at least 80 by 24, with 24-bit color.
+With only 24 rows, the question between hazards pushes the picture's top line out of view.
 
     tmp/main                          # asks what comes next, a line at a time
     tmp/main bridge toll stop hay     # these hazards, in this order
@@ -48,8 +49,8 @@ These are proved, for any hazards in any order, and for any hazard that's added 
 - **The house stays in one piece** in each frame. That the neat house starts out that way is only
   tested, and so is that sticking the loose pieces back on always finishes.
 - **The house that's drawn is that clay,** on the road and in its lot. Drawing it paints a pixel for
-  each lump that's in shot, and none on the bed. The proof stops there: the choice of colors, where
-  the house is put, what's drawn over it and the printing are only tested.
+  each lump that's in shot, and none on the bed. The proof stops there: which frames are made, the
+  choice of colors, where the house is put, what's drawn over it and the printing are only tested.
 - **When the seed picks a hazard,** it picks one that has come up no more often than any other.
 
 The proofs take the bed and the cab to be where src/plan.stet says. They don't show that the program
@@ -62,9 +63,10 @@ The rest is only tested, much of it on generated trips:
 - **What each hazard does,** and that the caption which reports it is true, on the neat house and on
   houses that up to 39 hazards have bent.
 - **Order matters:** any two hazards leave the neat house differently in the other order.
-- **The arrival.** The owner is drawn at the doorstep, and the caption says where that is.
-- The counts of lumps in the captions, the sky, the pauses, reading the route, and that a seed
-  repeats its trip.
+- **The arrival.** The owner is drawn at the doorstep, which isn't a crumb if there's a larger piece
+  of door, and the caption says where that is.
+- The counts of lumps in the captions, the heaps' labels, the sky, the wobble, the thumbprints, the
+  neighbors, the pauses, reading the route, and that a seed repeats its trip.
 
 ## The code
 src/plan.stet draws the neat house, src/knead.stet has the ways to work clay, and each file in
