@@ -7,7 +7,7 @@
   on the house, but never to the roadside.
 - **Should the whole house always be in the picture?** The crane's first frame cuts off the top of a
   tall house in nearly half of five-hazard trips (`bridge toll`), and a pothole does in about one
-  in twenty (`bridge toll pothole`). It's taken that this looks like height. The alternative is to
+  in 25 (`bridge toll pothole`). It's taken that this looks like height. The alternative is to
   lift a tall house less, which would flatten the pothole's big bump.
 - **May a string of clay pass behind the bridge or the thumb?** When a piece has nothing else to
   hang on by, its string runs through the prop for a frame or two (`stop bridge`). The alternative
