@@ -1,4 +1,6 @@
 // These tests run the real main on a simulated machine.
+import codec
+import sha256
 import server/scenarios { becomes_true, run_command, start_command }
 import ./hazard { Hazard }
 
@@ -37,6 +39,18 @@ test "what's printed is each frame of the trip, in order" (seed: u16, route: [Ha
     expect run_command(arguments).stdout
       == frames.map(frame => frame.text(:colored) + "\n").join("")
         + "  The end. To see it again: {arguments}\n"
+  })
+}
+
+fn digest(output: Str) -> Text { codec.hex(sha256.sha256(output)[..8]) }
+
+// The digests were taken before there was a survey.
+test "a single trip prints exactly as it always has" with scenarios {
+  with_tool(() => {
+    in_color = run_command("--seed 4 bridge toll stop hay pothole roundabout goose thumb")
+    expect digest(in_color.stdout) == "33b62f4e11c89fe1"
+    prompted = run_command("--plain --seed 4", input: "goose\nmoat\n\nauto\n")
+    expect digest(prompted.stdout) == "7c9ee1a37e93798a"
   })
 }
 
