@@ -11,7 +11,8 @@ import ./trip { Trip }
 // A clay house rides down the highway, and keeps every dent that it collects.
 // The hazards are bridge, toll, stop, hay, pothole, roundabout, goose and thumb.
 // Say "any" to let the seed choose one, or "auto" to let it choose the rest.
-// If you name none, you're asked as the truck goes along.
+// Say "versus" to end one route and start another, with a neat house and the same seed.
+// If you name no route, you're asked as the truck goes along.
 data Options {
   hazards: List<Text>,
   seed: Int?,    // repeat a trip
@@ -46,47 +47,71 @@ fn prompt() -> Text {
 }
 
 // Reads a line of steps. A line with a mistake in it is reported, and none of it happens.
-fn ask(edit input: io.Reader, is_first: Bool) -> List<Step> {
+fn ask(edit input: io.Reader, way: Route) -> List<Step> {
   Console.print(prompt())
-  line = input.read_line() else return [if is_first { :auto } else { :home }]
+  line = input.read_line() else return [if way.met.is_empty() { :auto } else { :home }]
   if line.trim().is_empty() { return [:any] }
-  route.parse(line.utf8_lossy()) catch e {
+  {
+    steps = route.parse(line.utf8_lossy())
+    way.check(steps)
+    steps
+  } catch e {
     Log.line("wide-load: {e}")
     []
   }
 }
 
-fn drive(projector: Projector, edit journey: Trip, edit way: Route, steps: [Step]) {
-  for step in steps {
-    for hazard in way.follow(step) { projector.show(journey.meet(hazard)) }
-  }
+// The steps that are still to be taken, and where to ask for more, unless the command line had
+// them.
+data Script { waiting: Deque<Step>, input: io.Reader? }
+
+fn Script.new(steps: [Step]) -> Script {
+  Script { waiting: Deque.of(steps), input: if steps.is_empty() { io.stdin() } else { none } }
 }
 
-// If no steps are given, they're read from standard input as the trip goes on.
-fn run(projector: Projector, seed: Int, steps: [Step]) {
-  var journey = Trip.new(seed), way = Route.new(seed)
+// The next step of this route. A `versus` sends the truck home, and is left for
+// `has_another_route`.
+fn Script.next(edit self, way: Route) -> Step {
+  if edit @input is some(input) {
+    while @waiting.is_empty() { @waiting = Deque.of(ask(edit input, way)) }
+  }
+
+  if @waiting.first() == :versus { :home } else { @waiting.pop_front() else :home }
+}
+
+fn Script.has_another_route(edit self) -> Bool { @waiting.pop_front() == :versus }
+
+// Plays one trip, from dawn to the morning paper.
+fn drive(projector: Projector, seed: Int, edit way: Route, edit script: Script) {
+  // A route has one trip, so its house is never swapped for a fresh one.
+  claim Trip.new.calls.size <= 1
+
+  var journey = Trip.new(seed)
   projector.show(journey.set_off())
-  if steps.is_empty() {
-    var input = io.stdin()
-    while not way.is_over {
-      answer = ask(edit input, is_first: way.met.is_empty())
-      drive(projector, edit journey, edit way, answer)
-    }
-  } else {
-    drive(projector, edit journey, edit way, steps)
+  while not way.is_over {
+    step = script.next(way)
+    for hazard in way.follow(step) { projector.show(journey.meet(hazard)) }
   }
 
   projector.show(journey.arrive())
-  names = if way.met.is_empty() { "home" } else { way.met.map(hazard => hazard.name).join(" ") }
-  Console.print("  The end. To see it again: --seed {seed} {names}")
+}
+
+// If no steps are given, they're read from standard input as the trips go on.
+fn run(projector: Projector, seed: Int, steps: [Step]) {
+  var script = Script.new(steps), names = List<Text>()
+  loop {
+    var way = Route.new(seed)
+    drive(projector, seed, edit way, edit script)
+    names.push(route.spell(way.met))
+    if not script.has_another_route() { break }
+  }
+
+  Console.print("  The end. To see it again: --seed {seed} {names.join(" versus ")}")
 }
 
 fn main() -> u8 {
-  // There's one trip, so its house is never swapped for a fresh one.
-  claim Trip.new.calls.size <= 1
-
   options = cli.read<Options>("wide-load") catch e { return cli.report(e) }
-  steps = route.parse(options.hazards.join(" ")) catch e {
+  steps = route.parse_command_line(options.hazards.join(" ")) catch e {
     return cli.report(cli.invalid("wide-load", e.text()))
   }
 

@@ -145,3 +145,58 @@ test "each line is played before the next is asked for" with scenarios {
     expect process.wait_for_exit(1m) == 0
   })
 }
+
+fn frames_of(output: Str) -> Str { output.cut_text("  The end.").0 }
+
+test "each trip plays in turn, as it would alone" with scenarios {
+  with_tool(() => {
+    routes = ["bridge any", "auto", "home", "any", "bridge any"]
+    alone = routes.map(route => run_command("--seed 9 {route}").stdout)
+    together = run_command("--seed 9 {routes.join(" versus ")}").stdout
+    expect frames_of(together) == alone.map(output => frames_of(output)).join("")
+
+    names = alone.map(output => output.cut_text("--seed 9 ").1?.trim() else panic("no last line"))
+    expect together.ends_with("\n  The end. To see it again: --seed 9 {names.join(" versus ")}\n")
+  })
+}
+
+test "typed lines make the same trips as the command line" with scenarios {
+  with_tool(() => {
+    expect typed("toll\nversus\nhay") == named("toll versus hay")
+    expect typed("toll versus hay\n\n") == named("toll versus hay any")
+    expect typed("auto versus\nhay home\ngoose\n") == named("auto versus hay")
+    expect typed("home versus home\ngoose\n") == named("home versus home")
+    expect typed("toll versus\n") == named("toll versus auto")
+  })
+}
+
+test "a typed line whose versus is refused doesn't happen" with scenarios {
+  with_tool(() => {
+    input = "versus\nhay versus versus goose\ntoll versus\nversus\nhome\n"
+    expect typed(input) == named("toll versus home")
+    expect run_command("", input: input).stderr
+      == "wide-load: versus needs a route before it\n".repeat(3)
+  })
+}
+
+test "versus brings the house home, and the next truck sets off before the next prompt"
+    with scenarios {
+  with_tool(() => {
+    output = run_command("--plain", input: "hay versus\nhome\n").stdout
+    expect output.count("What's next?") == 2
+    expect is_in_order(output, ["What's next?", "The paper.", "so does the roof.", "What's next?"])
+  })
+}
+
+fn expect_refused(route: Str, word: Str) {
+  result = run_command("--plain --seed 1 {route}")
+  expect result.exit_code == 2 and result.stdout == "" and result.stderr.contains(word)
+}
+
+test "a misplaced versus is refused before the first truck sets off" with scenarios {
+  with_tool(() => {
+    expect_refused("bridge toll versus", "versus")
+    expect_refused("versus bridge", "versus")
+    expect_refused("bridge versus versus toll", "versus")
+  })
+}

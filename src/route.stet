@@ -5,19 +5,22 @@ import ./hazard { Hazard }
 // What a word can ask for.
 pub type Step =
   | meet(Hazard)
-  | any   // The seed chooses one hazard.
-  | auto  // The seed chooses the rest of the trip.
-  | home  // The trip ends.
+  | any     // The seed chooses one hazard.
+  | auto    // The seed chooses the rest of the trip.
+  | home    // The trip ends.
+  | versus  // The trip ends, if it hasn't yet, and another truck sets off.
 
 fn Step.ends_trip(self) -> Bool { self is :auto | :home }
 
-pub type BadWord = unknown(Text) | too_late(Text)
+pub type BadWord = unknown(Text) | too_late(Text) | nothing_before_versus | nothing_after_versus
 
 pub BadWord is Shown {
   fn text(self) -> LogLine {
     match self {
       :unknown(word) => "there's no hazard called {word}"
       :too_late(word) => "{word} comes after the end of the trip"
+      :nothing_before_versus => "versus needs a route before it"
+      :nothing_after_versus => "versus needs a route after it"
     }
   }
 }
@@ -37,10 +40,11 @@ fn is_rest_of_title(words: [Str], at: Int) -> Bool {
 }
 
 table step_named(word: Str) -> Step? {
-  "any"  => :any
-  "auto" => :auto
-  "home" => :home
-  else   => Hazard.from_name(word).map(hazard => Step.meet(hazard))
+  "any"    => :any
+  "auto"   => :auto
+  "home"   => :home
+  "versus" => :versus
+  else     => Hazard.from_name(word).map(hazard => Step.meet(hazard))
 }
 
 pub fn parse(line: Str) -> List<Step> {
@@ -49,11 +53,24 @@ pub fn parse(line: Str) -> List<Step> {
   words = spaced.words().list()
   for at, word in words {
     if is_filler(word) or is_rest_of_title(words, at) { continue }
-    if steps.last()?.ends_trip() == true { fail BadWord.too_late(word) }
+    if steps.last()?.ends_trip() == true and word != "versus" { fail BadWord.too_late(word) }
     steps.push(step_named(word) else fail BadWord.unknown(word))
   }
 
   steps
+}
+
+// Unlike a typed line, the command line has nothing before it or after it.
+pub fn parse_command_line(line: Str) -> List<Step> {
+  steps = parse(line)
+  Route.new(0).check(steps)
+  if steps.last() == :versus { fail BadWord.nothing_after_versus }
+  steps
+}
+
+// The words that ask for these hazards again.
+pub fn spell(hazards: [Hazard]) -> Text {
+  if hazards.is_empty() { "home" } else { hazards.map(hazard => hazard.name).join(" ") }
 }
 
 // How many hazards there are in a trip that the seed finishes.
@@ -62,6 +79,15 @@ const full_trip = 5
 pub type Route { pub readonly met: List<Hazard>, pub readonly is_over: Bool, rng: random.Rng }
 
 pub fn Route.new(seed: Int) -> Route { Route { met: [], is_over: false, rng: random.new(seed) } }
+
+// Refuses a line of steps that can't all be taken from here, before any of them is.
+pub fn Route.check(self, steps: [Step]) {
+  var is_empty = @met.is_empty()
+  for step in steps {
+    if step is :versus and is_empty { fail BadWord.nothing_before_versus }
+    is_empty = step is :versus
+  }
+}
 
 spec fn is_rarest(hazard: Hazard, among: [Hazard]) -> Bool {
   every other: Hazard {
@@ -81,12 +107,13 @@ fn Route.choose(edit self) -> Hazard {
 
 // Returns the hazards that this step leads to.
 pub fn Route.follow(edit self, step: Step) -> List<Hazard> {
+  require step is not :versus  // That comes between routes.
   claim @met == old @met + result
   claim match step {
     :meet(hazard) => result == [hazard]
     :any => result.size == 1
     :auto => @met.size == max((old @met).size, 5)
-    :home => result.is_empty()
+    :home | :versus => result.is_empty()
   }
 
   // Whatever the seed adds had come up no more often than any other hazard.
@@ -99,7 +126,7 @@ pub fn Route.follow(edit self, step: Step) -> List<Hazard> {
     :meet(hazard) => @met.push(hazard)
     :any => @met.push(@choose())
     :auto => while @met.size < full_trip { @met.push(@choose()) }
-    :home => {}
+    :home | :versus => {}
   }
 
   @is_over = step.ends_trip()

@@ -57,3 +57,21 @@ test "a seed always chooses the same trip, and other seeds choose others" {
   expect chosen(7) == chosen(7)
   expect Set.of(List.filled_by(20, seed => chosen(seed))).size == 20
 }
+
+test "versus may end any route that isn't empty" {
+  expect parse_command_line("Bridge, VERSUS the goose") == [:meet(:bridge), :versus, :meet(:goose)]
+  expect parse_command_line("auto versus home versus any") == [:auto, :versus, :home, :versus, :any]
+  expect parse_command_line(
+    each("versus", "the versus hay", "hay versus a versus hay")
+  ) fails :nothing_before_versus
+  expect parse_command_line(each("hay versus", "home versus the")) fails :nothing_after_versus
+  expect parse_command_line("hay versus home hay") fails :too_late("hay")
+}
+
+test "a typed line may begin with versus once the truck has met a hazard, and may end with it" {
+  var route = Route.new(0)
+  expect route.check([:versus]) fails :nothing_before_versus
+  _ = route.follow(:any)
+  route.check([:versus])
+  expect route.check([:versus, :versus]) fails :nothing_before_versus
+}
