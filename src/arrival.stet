@@ -34,7 +34,7 @@ pub fn doorstep(clay: Clay) -> Spot {
 // A door that's higher than this is too far to step down from.
 const longest_step = 2
 
-fn whereabouts(clay: Clay) -> Str {
+pub fn whereabouts(clay: Clay) -> Str {
   step = doorstep(clay)
   column = clay.spots().filter(spot => spot.x == step.x and not is_door(clay, spot))
   is_covered = column.any(spot => spot.y > step.y)

@@ -37,6 +37,16 @@ fn letter_of(lump: Lump) -> u8 {
   }
 }
 
+// What a plain picture with a line for each row of clay has at this spot.
+pub fn letter_at(clay: Clay, spot: Spot) -> u8 {
+  clay.at(spot).map(lump => letter_of(lump)) else ' '
+}
+
+// In how many places two houses' plain pictures differ. No bed ever moves, so they're lined up.
+pub fn differences(one: Clay, other: Clay) -> Int {
+  plan.stage.count(spot => letter_at(one, spot) != letter_at(other, spot))
+}
+
 pub fn draw_lump(edit picture: Canvas, shot: Shot, x: Int, y: Int, lump: Lump, bevel: F64 = 0.0) {
   picture.paint(x, y, shot.lit(color_of(lump, bevel), x, y), letter_of(lump))
 }

@@ -6,27 +6,31 @@ import ./canvas { Style }
 import ./frame { Frame }
 import ./hazard { Hazard }
 import ./route { Route, Step }
+import ./survey { Delivery }
 import ./trip { Trip }
 
 // A clay house rides down the highway, and keeps every dent that it collects.
 // The hazards are bridge, toll, stop, hay, pothole, roundabout, goose and thumb.
 // Say "any" to let the seed choose one, or "auto" to let it choose the rest.
 // Say "versus" to end one route and start another, with a neat house and the same seed.
+// Each trip plays in turn, and then a survey sets their houses side by side.
 // If you name no route, you're asked as the truck goes along.
 data Options {
   hazards: List<Text>,
   seed: Int?,    // repeat a trip
   pauses: u16?,  // their length, as a percentage (default: 100 on a terminal, or else 0)
   plain: Bool,   // draw in ASCII, with no color
+  survey: Bool,  // skip the frames and pauses, and print the survey, even of one route
 }
 
 Options is cli.Cli {
   hazards as "HAZARD", seed as "--seed N", pauses as "--pauses PERCENT"
 }
 
-data Projector { style: Style, pause_percent: Int }
+data Projector { style: Style, pause_percent: Int, is_survey_only: Bool }
 
 fn Projector.show(self, frames: [Frame]) {
+  if @is_survey_only { return }
   for frame in frames {
     Console.print(frame.text(@style))
     if @pause_percent > 0 { _ = tasks.sleep(frame.pause * @pause_percent / 100) }
@@ -38,6 +42,7 @@ fn Projector.new(options: Options) -> Projector {
   Projector {
     style: if is_plain { :plain } else { :colored },
     pause_percent: options.pauses else if Terminal.is_terminal(:output) { 100 } else { 0 },
+    is_survey_only: options.survey,
   }
 }
 
@@ -82,11 +87,11 @@ fn Script.next(edit self, way: Route) -> Step {
 fn Script.has_another_route(edit self) -> Bool { @waiting.pop_front() == :versus }
 
 // Plays one trip, from dawn to the morning paper.
-fn drive(projector: Projector, seed: Int, edit way: Route, edit script: Script) {
+fn drive(projector: Projector, seed: Int, edit script: Script) -> Delivery {
   // A route has one trip, so its house is never swapped for a fresh one.
   claim Trip.new.calls.size <= 1
 
-  var journey = Trip.new(seed)
+  var journey = Trip.new(seed), way = Route.new(seed)
   projector.show(journey.set_off())
   while not way.is_over {
     step = script.next(way)
@@ -94,18 +99,22 @@ fn drive(projector: Projector, seed: Int, edit way: Route, edit script: Script) 
   }
 
   projector.show(journey.arrive())
+  Delivery { hazards: way.met, clay: journey.clay }
 }
 
 // If no steps are given, they're read from standard input as the trips go on.
 fn run(projector: Projector, seed: Int, steps: [Step]) {
-  var script = Script.new(steps), names = List<Text>()
+  var script = Script.new(steps), deliveries = List<Delivery>()
   loop {
-    var way = Route.new(seed)
-    drive(projector, seed, edit way, edit script)
-    names.push(route.spell(way.met))
+    deliveries.push(drive(projector, seed, edit script))
     if not script.has_another_route() { break }
   }
 
+  if projector.is_survey_only or deliveries.size > 1 {
+    for line in survey.lines(deliveries) { Console.print(line) }
+  }
+
+  names = deliveries.map(delivery => route.spell(delivery.hazards))
   Console.print("  The end. To see it again: --seed {seed} {names.join(" versus ")}")
 }
 

@@ -148,12 +148,14 @@ test "each line is played before the next is asked for" with scenarios {
 
 fn frames_of(output: Str) -> Str { output.cut_text("  The end.").0 }
 
-test "each trip plays in turn, as it would alone" with scenarios {
+test "each trip plays in turn, as it would alone, and then the survey follows" with scenarios {
   with_tool(() => {
     routes = ["bridge any", "auto", "home", "any", "bridge any"]
     alone = routes.map(route => run_command("--seed 9 {route}").stdout)
     together = run_command("--seed 9 {routes.join(" versus ")}").stdout
-    expect frames_of(together) == alone.map(output => frames_of(output)).join("")
+    surveyed = run_command("--survey --seed 9 {routes.join(" versus ")}").stdout
+    expect together == alone.map(output => frames_of(output)).join("") + surveyed
+    expect surveyed.starts_with("\n  House 1: bridge ")
 
     names = alone.map(output => output.cut_text("--seed 9 ").1?.trim() else panic("no last line"))
     expect together.ends_with("\n  The end. To see it again: --seed 9 {names.join(" versus ")}\n")
@@ -198,5 +200,15 @@ test "a misplaced versus is refused before the first truck sets off" with scenar
     expect_refused("bridge toll versus", "versus")
     expect_refused("versus bridge", "versus")
     expect_refused("bridge versus versus toll", "versus")
+  })
+}
+
+test "--survey leaves out the frames and pauses, and keeps the prompts" with scenarios {
+  with_tool(() => {
+    expect time_of("--survey --pauses 100 bridge versus toll", true) < 1s
+    surveyed = named("--survey hay")
+    expect surveyed.starts_with("\n  House 1: hay\n") and not surveyed.contains("WIDE LOAD")
+    expect run_command("--plain --survey --seed 9", input: "hay\n").stdout
+      == (prompt() + "\n").repeat(2) + surveyed
   })
 }
