@@ -132,6 +132,9 @@ const breathing: List<Text> = [
 
 pub const sleeping_face = "-.-"
 
+// Where the sleeper's face begins.
+pub const face = plan.bed.moved(2, 2)
+
 // `right` and `up` are as for the house. `up` is even, so that the face fills its characters.
 pub fn draw_sleeper(edit picture: Canvas, shot: Shot, right: Int, up: Int) {
   require up % 2 == 0
@@ -139,7 +142,7 @@ pub fn draw_sleeper(edit picture: Canvas, shot: Shot, right: Int, up: Int) {
   x = right + plan.bed.x
   y = up + plan.bed.y
   stamp(edit picture, shot, x, y, breathing[shot.number % 2])
-  picture.write(x + 2, y + 2, sleeping_face, rgb(0x50283c))
+  picture.write(right + face.x, up + face.y, sleeping_face, rgb(0x50283c))
   picture.write(x + 6, y + 2, "z", rgb(0xffffff))
 }
 

@@ -46,6 +46,15 @@ fn Projector.new(options: Options) -> Projector {
   }
 }
 
+// A pipe is taken to be as wide as a frame, and so is a terminal that doesn't know its size.
+fn output_columns() -> Int {
+  if Terminal.is_terminal(:output) and Terminal.size(:output) is :ok(columns, _) and columns > 0 {
+    columns
+  } else {
+    canvas.width
+  }
+}
+
 fn prompt() -> Text {
   "  What's next?  {Hazard.all.map(hazard => hazard.name).join(" ")}\n"
     + "  (Enter: the seed chooses one.  auto: it chooses the rest.  home: arrive.)"
@@ -111,7 +120,7 @@ fn run(projector: Projector, seed: Int, steps: [Step]) {
   }
 
   if projector.is_survey_only or deliveries.size > 1 {
-    for line in survey.lines(deliveries) { Console.print(line) }
+    for line in survey.lines(deliveries, output_columns()) { Console.print(line) }
   }
 
   names = deliveries.map(delivery => route.spell(delivery.hazards))

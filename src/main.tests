@@ -212,3 +212,152 @@ test "--survey leaves out the frames and pauses, and keeps the prompts" with sce
       == (prompt() + "\n").repeat(2) + surveyed
   })
 }
+
+// The lines that label the rows of pictures.
+fn labels_in(output: Str) -> List<Text> {
+  output.lines()
+    .filter(line => line.starts_with("  House") and not line.has(':'))
+    .map(line => line.words().filter(word => word != "House").join(" "))
+}
+
+// The rows for four neat houses, if the terminal is given this width while the last is on its way.
+fn rows_on_terminal(columns: Int, has_piped_output: Bool = false) -> List<Text> {
+  process =
+    start_command("--plain --survey", has_piped_output: has_piped_output, has_terminal: true)
+  process.type_text("home versus home versus home versus\r")
+  expect becomes_true(10s, () => process.stdout().count("What's next?") == 2)
+  process.resize(columns, 24)
+  process.type_text("home\r")
+  expect process.wait_for_exit(1m) == 0
+  labels_in(process.stdout())
+}
+
+test "a row of pictures fits the terminal, or 78 columns in a pipe" with scenarios {
+  with_tool(() => {
+    // The neat house takes 28 columns, with the two before it.
+    expect rows_on_terminal(112) == ["1 2 3 4"]
+    expect rows_on_terminal(111) == ["1 2 3", "4"]
+    expect rows_on_terminal(10) == ["1", "2", "3", "4"]
+    expect rows_on_terminal(0) == ["1 2", "3 4"]
+    expect rows_on_terminal(112, has_piped_output: true) == ["1 2", "3 4"]
+  })
+}
+
+fn expect_output(arguments: Str, expected: Str) {
+  with_tool(() => {
+    result = run_command(arguments)
+    expect result.exit_code == 0 and result.stderr == "" and result.stdout == expected
+  })
+}
+
+test "the survey of one route" with scenarios {
+  expect_output(
+    "--plain --survey --seed 1 a low bridge, then a hay cart",
+    `
+
+        House 1: bridge hay
+          Lumps: 308 aboard (19 dented, 65 streaked), 8 by the road.
+          The door is on the ground floor, of all places.
+          Places that differ: 166 from the neat house.
+
+          ^^^HHH
+          ^^^HHH
+         ^^^^
+         ^^^^
+        ^^^^^^
+        ^^^^^^^^
+         ^^^^^^^^^
+          ^^^^^^^^^^^
+          """"^^^^^^^^^^H
+          """"""""^^^^^^^^
+          """""""""""""""";;;;
+           ###+""""""""""""""""
+           ###++####+"""""""""""""
+           ################""""""""
+           %%%%%%#########DDDD#=====
+           %oooo%#       #DDDD#=  =
+           %oooo%#  -.-  #DDDD#=  =
+           %oooo%#       #DD*D#=  =
+           %oooo%#       #DDDD#=====
+           %%%%%%#########DDDD#= = =
+           %%%%%%#########DDDD#=====
+        House 1
+
+        The end. To see it again: --seed 1 bridge hay
+
+      `,
+  )
+}
+
+test "the survey of three routes, in two rows" with scenarios {
+  expect_output(
+    "--plain --survey --seed 1 bridge toll versus toll bridge versus home",
+    `
+
+        House 1: bridge toll
+          Lumps: 306 aboard (30 dented, 0 streaked), 10 by the road.
+          The door is on the ground floor, of all places.
+          Places that differ: 258 from the neat house.
+
+        House 2: toll bridge
+          Lumps: 302 aboard (32 dented, 0 streaked), 14 by the road.
+          The door is on the ground floor, of all places.
+          Places that differ: 260 from the neat house, 117 from house 1.
+
+        House 3: home
+          Lumps: 316 aboard (0 dented, 0 streaked), 0 by the road.
+          The door is on the ground floor, of all places.
+          Places that differ: 0 from the neat house, 258 from house 1.
+
+              HH
+            ^HHH
+            ^H
+            ^                           ^^HHHH
+          ^^^                          ^^H^HH^=
+          ^^^^^^ ^                     ^^^^^^^
+         ^^^^^^^^^                    ^^^^^^^
+         ^^^^^^^^^^^^                ^^^^^^^^
+        ^^^^^^^^^^^^^                ^^^^^^^^^^
+        ^^^^^^^^^;^^^^^              ^^^^^^^^^^^^
+         ^^^^^;;;#;;;^^               #^##^^^^^^^^^
+          ^^;;++####+;;               #++######^^^^^^^=
+           ^##++####++#^^H     =       ##+#####+^#^^^^^^^=
+           ;#####%###+#^^^^^^ ===       #+##%####+#+##+#^#^
+           ###o%oo%%%##;;;;;;;;===       #;;;;;;;;;;;;;;;;;;;;;;
+           #;;ooooooo%%###++###===       #;;ooooooo%%###++###===
+           #;;oooo%oo%%###++###===       #;;ooooooo%%###++###====
+           #;;%%%%%%%%%########====     ;#;%%%%%%%%%%########====
+                 #########DDDD#=;              #########DDDD#=;
+                 #       #DDDD#=;              #       #DDDD#=;
+                 #  -.-  #DDDD#=;              #  -.-  #DDDD#=;
+                 #       #DD*D#=;              #       #DD*D#=;
+                 #       #DDDD#=               #       #DDDD#=
+                 #########DDDD#=               #########DDDD#=
+                 #########DDDD#=               #########DDDD#=
+        House 1                      House 2
+
+                  ^^    HH
+                ^^^^^^  HH
+               ^^^^^^^^ HH
+             ^^^^^^^^^^^^H
+           ^^^^^^^^^^^^^^^^
+         ^^^^^^^^^^^^^^^^^^^^
+        ^^^^^^^^^^^^^^^^^^^^^^
+         ####################
+         ###++####++####++###
+         ###++####++####++###===
+         ####################====
+         %%%%%%#########DDDD#=====
+         %oooo%#       #DDDD#=  =
+         %oooo%#  -.-  #DDDD#=  =
+         %oooo%#       #DD*D#=  =
+         %oooo%#       #DDDD#=====
+         %%%%%%#########DDDD#= = =
+         %%%%%%#########DDDD#=====
+        House 3
+
+        The end. To see it again: --seed 1 bridge toll versus toll bridge versus home
+
+      `,
+  )
+}

@@ -3,6 +3,7 @@ import ./arrival
 import ./clay { Clay }
 import ./hazard { Hazard }
 import ./house
+import ./portrait { Portrait }
 import ./route
 
 // A house as it arrived, and the hazards that it met on the way.
@@ -29,9 +30,56 @@ fn entry(deliveries: [Delivery], at: Int) -> List<Text> {
   ]
 }
 
+// The columns before each picture.
+const gap = 2
+
+// A picture, with its label as its last line.
+fn exhibit(picture: Portrait, label: Str) -> Portrait {
+  width = max(picture.width, label.size)
+  margin = " ".repeat(width - picture.width)
+  Portrait { width, lines: picture.lines.map(line => line + margin) + [label.pad_end(width)] }
+}
+
+// Each row holds as many as fit, and always at least one.
+fn in_rows(exhibits: [Portrait], columns: Int) -> List<List<Portrait>> {
+  var rows = List<List<Portrait>>(), row = List<Portrait>(), used = 0
+  for next in exhibits {
+    if not row.is_empty() and used + gap + next.width > columns {
+      rows.push(row)
+      row = []
+      used = 0
+    }
+
+    row.push(next)
+    used += gap + next.width
+  }
+
+  if not row.is_empty() { rows.push(row) }
+  rows
+}
+
+// Stands the pictures on one level, with blanks above the shorter ones.
+fn side_by_side(row: [Portrait]) -> List<Text> {
+  height = row.map(exhibit => exhibit.lines.size).max() else panic("no row is empty")
+  var lines: List<Text> = List.filled(height, "")
+  for exhibit in row {
+    blank = " ".repeat(exhibit.width)
+    for down, part in List.filled(height - exhibit.lines.size, blank) + exhibit.lines {
+      lines[down] += " ".repeat(gap) + part
+    }
+  }
+
+  lines.map(line => line.trim_end())
+}
+
 // There's a blank line above the survey, and below each of its paragraphs.
-pub fn lines(deliveries: [Delivery]) -> List<Text> {
-  var lines: List<Text> = [""]
-  for at in 0..deliveries.size { lines.append(entry(deliveries, at) + [""]) }
+pub fn lines(deliveries: [Delivery], columns: Int) -> List<Text> {
+  var lines: List<Text> = [""], exhibits = List<Portrait>()
+  for at, delivery in deliveries {
+    lines.append(entry(deliveries, at) + [""])
+    exhibits.push(exhibit(Portrait.of(delivery.clay), label(at)))
+  }
+
+  for row in in_rows(exhibits, columns) { lines.append(side_by_side(row) + [""]) }
   lines
 }
