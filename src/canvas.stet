@@ -138,3 +138,11 @@ pub fn Canvas.lines(self, style: Style) -> List<Text> {
     :plain => plain_line(cells)
   })
 }
+
+// The colored lines for just these columns, and this many rows of pixels from the bottom up.
+pub fn Canvas.cutout(self, left: Int, wide: Int, tall: Int) -> List<Text> {
+  require 0 <= left <= left + wide <= width, 0 <= tall <= height
+
+  @cells[(rows - tall.ceil_div(2)) * width..].chunks(width)
+    .map(cells => colored_line(cells[left..left + wide]))
+}

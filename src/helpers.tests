@@ -23,7 +23,7 @@ pub fn Screen.of(picture: Canvas) -> Screen {
   Screen { rows: picture.lines(:colored).map(line => glyphs_of(line)) }
 }
 
-fn glyphs_of(line: Str) -> List<Glyph> {
+pub fn glyphs_of(line: Str) -> List<Glyph> {
   var glyphs = List<Glyph>(), ink = canvas.rgb(0), paper = canvas.rgb(0)
   for run in line.split('\u{1b}') {
     (code, some(text)) = run.trim_prefix("[").cut('m') else continue

@@ -120,7 +120,8 @@ fn run(projector: Projector, seed: Int, steps: [Step]) {
   }
 
   if projector.is_survey_only or deliveries.size > 1 {
-    for line in survey.lines(deliveries, output_columns()) { Console.print(line) }
+    lines = survey.lines(deliveries, projector.style, seed, output_columns())
+    for line in lines { Console.print(line) }
   }
 
   names = deliveries.map(delivery => route.spell(delivery.hazards))

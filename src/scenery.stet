@@ -83,6 +83,22 @@ pub fn lawn(shot: Shot) -> Canvas {
   picture
 }
 
+const garden_horizon = 4
+
+// Only sky and lawn, for a house that stands at the very bottom of the picture.
+pub fn garden(shot: Shot) -> Canvas {
+  var picture = Canvas.new()
+  for x in 0..canvas.width {
+    for y in 0..garden_horizon { draw_grass(edit picture, shot, x, y) }
+    for y in garden_horizon..canvas.height {
+      altitude = F64(y - garden_horizon) / F64(canvas.height - garden_horizon)
+      picture.paint(x, y, sky_color(shot.warmth, altitude))
+    }
+  }
+
+  picture
+}
+
 const cab = `
   .oooooooo.....
   ooogggggoo....

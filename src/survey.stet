@@ -1,5 +1,6 @@
 // The houses that several routes delivered, set side by side.
 import ./arrival
+import ./canvas { Style }
 import ./clay { Clay }
 import ./hazard { Hazard }
 import ./house
@@ -73,11 +74,11 @@ fn side_by_side(row: [Portrait]) -> List<Text> {
 }
 
 // There's a blank line above the survey, and below each of its paragraphs.
-pub fn lines(deliveries: [Delivery], columns: Int) -> List<Text> {
+pub fn lines(deliveries: [Delivery], style: Style, seed: Int, columns: Int) -> List<Text> {
   var lines: List<Text> = [""], exhibits = List<Portrait>()
   for at, delivery in deliveries {
     lines.append(entry(deliveries, at) + [""])
-    exhibits.push(exhibit(Portrait.of(delivery.clay), label(at)))
+    exhibits.push(exhibit(Portrait.of(delivery.clay, style, seed), label(at)))
   }
 
   for row in in_rows(exhibits, columns) { lines.append(side_by_side(row) + [""]) }

@@ -84,7 +84,7 @@ test "every lump shows, at any width, and the differences are those of the pictu
 ) {
   set_time_limit(120s)
   houses = routes.map(route => delivered(route.filter_map(hazard => hazard)))
-  printed = lines(houses, columns)
+  printed = lines(houses, :plain, 0, columns)
   pictures = pictures_in(printed, houses, columns)
   expect pictures == houses.map(delivery => letters_of(delivery.clay))
   for at, picture in pictures {
@@ -98,4 +98,26 @@ test "a label that's wider than its house doesn't run into the next" {
   hut = Portrait { width: 9, lines: ["#########"] }
   expect side_by_side([exhibit(hut, "House 10000"), exhibit(hut, "House 10001")])
     == ["  #########    #########", "  House 10000  House 10001"]
+}
+
+test "colored pictures of different heights stand on one level, above the same words" {
+  houses = [delivered([]), delivered([:bridge, :toll]), delivered([:stop])]
+  plain = lines(houses, :plain, 1, 78)
+  colored = lines(houses, :colored, 1, 78)
+  expect colored.filter(line => not line.contains("\u{1b}")) == plain.filter(
+    line => not (line.has('#') or line.has('^') or line.has('H')) or line.contains("House")
+  )
+
+  // The first row has 13 lines, for a house of 25 rows of clay. The neat house has only 18.
+  row = colored[16..29].map(
+    line => line.split('\u{1b}').map(run => run.cut('m').1 else run).join("")
+  )
+  expect row.all(line => line.char_count() == 2 + 26 + 2 + 27)
+  for down, line in row {
+    expect line.starts_with(" ".repeat(30)) == (down < 4)
+    expect line.starts_with("  ") and line.char_list()[28..30] == [' ', ' ']
+    expect line.count("-.-") == if down == 10 { 2 } else { 0 }
+  }
+
+  expect colored[29] == "  {"House 1".pad_end(26)}  House 2"
 }
