@@ -13,6 +13,7 @@ import ./trip { Trip }
 // The hazards are bridge, toll, stop, hay, pothole, roundabout, goose and thumb.
 // Say "any" to let the seed choose one, or "auto" to let it choose the rest.
 // Say "versus" to end one route and start another, with a neat house and the same seed.
+// A later route may be just "backwards", which reverses the hazards of the one before.
 // Each trip plays in turn, and then a survey sets their houses side by side.
 // If you name no route, you're asked as the truck goes along.
 data Options {
@@ -96,11 +97,16 @@ fn Script.next(edit self, way: Route) -> Step {
 fn Script.has_another_route(edit self) -> Bool { @waiting.pop_front() == :versus }
 
 // Plays one trip, from dawn to the morning paper.
-fn drive(projector: Projector, seed: Int, edit script: Script) -> Delivery {
+fn drive(
+  projector: Projector,
+  seed: Int,
+  take previous: List<Hazard>?,
+  edit script: Script,
+) -> Delivery {
   // A route has one trip, so its house is never swapped for a fresh one.
   claim Trip.new.calls.size <= 1
 
-  var journey = Trip.new(seed), way = Route.new(seed)
+  var journey = Trip.new(seed), way = Route.new(seed, previous)
   projector.show(journey.set_off())
   while not way.is_over {
     step = script.next(way)
@@ -115,7 +121,7 @@ fn drive(projector: Projector, seed: Int, edit script: Script) -> Delivery {
 fn run(projector: Projector, seed: Int, steps: [Step]) {
   var script = Script.new(steps), deliveries = List<Delivery>()
   loop {
-    deliveries.push(drive(projector, seed, edit script))
+    deliveries.push(drive(projector, seed, deliveries.last()?.hazards, edit script))
     if not script.has_another_route() { break }
   }
 

@@ -361,3 +361,121 @@ test "the survey of three routes, in two rows" with scenarios {
       `,
   )
 }
+
+test "backwards reverses the route just before it" with scenarios {
+  with_tool(() => {
+    expect named("goose versus hay toll toll versus backwards versus backwards")
+      == named("goose versus hay toll toll versus toll toll hay versus hay toll toll")
+    expect named("home versus backwards") == named("home versus home")
+    expect typed("hay toll versus backwards versus\ngoose\n")
+      == named("hay toll versus toll hay versus goose")
+  })
+}
+
+test "a misplaced reordering is refused" with scenarios {
+  with_tool(() => {
+    expect_refused("bridge versus toll backwards", "backwards")
+    expect_refused("backwards", "backwards")
+    expect_refused("bridge versus backwards toll", "\"toll\" can't follow backwards")
+    expect typed("backwards\nhay versus toll\nbackwards\n") == named("hay versus toll")
+  })
+}
+
+test "backwards reverses the seed's choices" with scenarios {
+  expect_output(
+    "--plain --survey --seed 7 auto versus backwards",
+    `
+
+        House 1: roundabout toll thumb goose pothole
+          Lumps: 277 aboard (63 dented, 0 streaked), 39 by the road.
+          The door is on top of the house.
+          Places that differ: 328 from the neat house.
+
+        House 2: pothole goose thumb toll roundabout
+          Lumps: 272 aboard (70 dented, 0 streaked), 44 by the road.
+          The door is on top of the house.
+          Places that differ: 322 from the neat house, 311 from house 1.
+
+                                      DD
+                                    DDD
+                                     DD
+                                      DD
+            ^       DD^                DDDD
+           ^^D        ^^                 ^^         D
+         D^#^DD       ^^^                ^^^^       D
+         D^^^D*       ^#^              ^^^^^;       D
+         D^#^DD       ^^^           ^^^;;;;      DDDD
+          ^^DDDDDDD    =^^         ;;   ^;      DD
+         ^#^DD DDDD   ##=H         %   ;^     D*D
+         ^#^D  DD     ##==         ;%%% ;^     DH
+         #^^^         H+ H        ;;%o=^^      ;DH
+         #^^^;       ;+# ^        ;;##H^^^^# #===;D ===
+          ^#^;       ;H##   =      #;;;;^### ###==; ##==#
+          ;^#^      ;^^^^  === =     %;;^^^### +###=;;====
+          ##^+;     ;===%^^^^===    %;^^^^### #+#;;=+;;#==
+         ^^####     ####=%##^^^=  ;^^^^^### +##+;;;#^;;;
+        ^;;;#;    ;;% %oooo%^===  ;;^^##;## +###;+#;#===
+             ;;;;;#####%ooo%^;        ;;;;#####;;#%##;
+             ##       #ooo%#%;        #       #;;%%o##
+          ;#%%#  -.-  #%ooo##;        #  -.-  ##;%oo%o
+        ;^;#%##       #%o%%+#;        #       #+%%oooo
+        ^^%%o##       #%%##++#        #       #;%oooo
+        ;;%%%##########%%#+##=        #########;%oo%o
+         ;;;;;;;;;;;;;;;;;;;;;;       ;;;;;;;;;;;%%;%
+        House 1                   House 2
+
+        The end. To see it again: --seed 7 roundabout toll thumb goose pothole versus pothole goose thumb toll roundabout
+
+      `,
+  )
+}
+
+test "a typed run ends with a line whose last step is a reordering" with scenarios {
+  expected = `
+
+      House 1: goose pothole
+        Lumps: 290 aboard (45 dented, 0 streaked), 26 by the road.
+        The door is on top of the house.
+        Places that differ: 226 from the neat house.
+
+      House 2: pothole goose
+        Lumps: 290 aboard (52 dented, 0 streaked), 26 by the road.
+        The door is on top of the house.
+        Places that differ: 243 from the neat house, 69 from house 1.
+
+                   DDDD                           DDDD
+                   DDDD                           DDDD
+                   DDDD                           DDDD
+                   DD*D                           DD*D
+                   DDDD                           DDDD
+                   DDDD                           DDDD
+                   DDDD                           DDDD
+                  ^^    HH                       ^^    HH
+                ^^^^^^  HH                     ^^^^^^  HH
+               ^^^^^^^^ HH                    ^^^^^^^^ HH
+             ^^^^^^^^^^^^H                  ^^^^;;^^^^^^H
+           ^^^^^^^^^^^^^^^^               ^;;^^;  ;^^^^^^^
+         ^^^^^^^^^^^^^^^^^^^^           ^^;  ;;   ;;^^^^^^^^
+        ^^^^^^^^;;^^^^^^^^^^^^         ^^;          ;^^^^^^^^
+         #;;;;    ;;#########====       ##;;;;    ;;########====
+         %%%%%;;;;########  #=====      %%%%%%;;;;##########=====
+         %oooo%#       ######=  =      #%oooo%#       ######=# =
+        ;%oooo%#  -.-  ######=# =    ###%oooo%#  -.-  ####+#=##=
+      ;;;%oooo%#       ##+###=#==   ####%oooo%#       #++#+#=##=#
+       ##%oooo%#       ###+##=====  #+##%oooo%#       ######======
+       ;;%%%%%%###########+##=====  #+##%%%%%%#########+##+#=#=#==
+       ;;;;;;;;;;;;;;;;;;;;;;;;;;;   ;;;;;;;;;;;;;;;;;;;;;;;;;;;;;
+      House 1                       House 2
+
+      The end. To see it again: --seed 3 goose pothole versus pothole goose
+
+    `
+  with_tool(() => {
+    result = run_command(
+      "--plain --survey --seed 3",
+      input: "goose\nthumb versus moat\n\nversus\nbackwards\nhay\n",
+    )
+    expect result.exit_code == 0 and result.stderr.contains("moat")
+    expect result.stdout == (prompt() + "\n").repeat(5) + expected
+  })
+}

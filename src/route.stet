@@ -1,18 +1,26 @@
 // Which hazards the truck meets: the ones that are named, and the ones that the seed chooses.
 import random
 import ./hazard { Hazard }
+import ./order { Order }
 
 // What a word can ask for.
 pub type Step =
   | meet(Hazard)
-  | any     // The seed chooses one hazard.
-  | auto    // The seed chooses the rest of the trip.
-  | home    // The trip ends.
-  | versus  // The trip ends, if it hasn't yet, and another truck sets off.
+  | any             // The seed chooses one hazard.
+  | auto            // The seed chooses the rest of the trip.
+  | home            // The trip ends.
+  | reorder(Order)  // The whole trip is the previous route's hazards, in this order.
+  | versus          // The trip ends, if it hasn't yet, and another truck sets off.
 
-fn Step.ends_trip(self) -> Bool { self is :auto | :home }
+fn Step.ends_trip(self) -> Bool { self is :auto | :home | :reorder(_) }
 
-pub type BadWord = unknown(Text) | too_late(Text) | nothing_before_versus | nothing_after_versus
+pub type BadWord =
+  | unknown(Text)
+  | too_late(Text)
+  | nothing_before_versus
+  | nothing_after_versus
+  | misplaced(Order)
+  | follows(Text, Order)
 
 pub BadWord is Shown {
   fn text(self) -> LogLine {
@@ -21,6 +29,8 @@ pub BadWord is Shown {
       :too_late(word) => "{word} comes after the end of the trip"
       :nothing_before_versus => "versus needs a route before it"
       :nothing_after_versus => "versus needs a route after it"
+      :misplaced(order) => "{order.name} has to come straight after versus"
+      :follows(word, order) => "{word} can't follow {order.name}, which is a whole route"
     }
   }
 }
@@ -45,6 +55,7 @@ table step_named(word: Str) -> Step? {
   "home"   => :home
   "versus" => :versus
   else     => Hazard.from_name(word).map(hazard => Step.meet(hazard))
+    else Order.from_name(word).map(order => Step.reorder(order))
 }
 
 pub fn parse(line: Str) -> List<Step> {
@@ -53,7 +64,11 @@ pub fn parse(line: Str) -> List<Step> {
   words = spaced.words().list()
   for at, word in words {
     if is_filler(word) or is_rest_of_title(words, at) { continue }
-    if steps.last()?.ends_trip() == true and word != "versus" { fail BadWord.too_late(word) }
+    if word != "versus" and steps.last() is some(last) {
+      if last is :reorder(order) { fail BadWord.follows(word, order) }
+      if last.ends_trip() { fail BadWord.too_late(word) }
+    }
+
     steps.push(step_named(word) else fail BadWord.unknown(word))
   }
 
@@ -76,15 +91,30 @@ pub fn spell(hazards: [Hazard]) -> Text {
 // How many hazards there are in a trip that the seed finishes.
 const full_trip = 5
 
-pub type Route { pub readonly met: List<Hazard>, pub readonly is_over: Bool, rng: random.Rng }
+pub type Route {
+  pub readonly met: List<Hazard>,
+  pub readonly is_over: Bool,
+  previous: List<Hazard>?,  // what the route before this one met, if there was one
+  rng: random.Rng,
+}
 
-pub fn Route.new(seed: Int) -> Route { Route { met: [], is_over: false, rng: random.new(seed) } }
+pub fn Route.new(seed: Int, take previous: List<Hazard>? = none) -> Route {
+  Route { met: [], is_over: false, previous, rng: random.new(seed) }
+}
 
 // Refuses a line of steps that can't all be taken from here, before any of them is.
 pub fn Route.check(self, steps: [Step]) {
-  var is_empty = @met.is_empty()
+  var is_empty = @met.is_empty(), is_first = @previous is none
   for step in steps {
-    if step is :versus and is_empty { fail BadWord.nothing_before_versus }
+    match step {
+      :meet(_) | :any | :auto | :home => {}
+      :reorder(order) => if is_first or not is_empty { fail BadWord.misplaced(order) }
+      :versus => {
+        if is_empty { fail BadWord.nothing_before_versus }
+        is_first = false
+      }
+    }
+
     is_empty = step is :versus
   }
 }
@@ -113,6 +143,7 @@ pub fn Route.follow(edit self, step: Step) -> List<Hazard> {
     :meet(hazard) => result == [hazard]
     :any => result.size == 1
     :auto => @met.size == max((old @met).size, 5)
+    :reorder(order) => @previous is some(previous) and result == order.arrange(previous)
     :home | :versus => result.is_empty()
   }
 
@@ -126,6 +157,7 @@ pub fn Route.follow(edit self, step: Step) -> List<Hazard> {
     :meet(hazard) => @met.push(hazard)
     :any => @met.push(@choose())
     :auto => while @met.size < full_trip { @met.push(@choose()) }
+    :reorder(order) => @met.append(order.arrange(@previous else panic("it's a later route")))
     :home | :versus => {}
   }
 

@@ -75,3 +75,26 @@ test "a typed line may begin with versus once the truck has met a hazard, and ma
   route.check([:versus])
   expect route.check([:versus, :versus]) fails :nothing_before_versus
 }
+
+test "a reordering is a whole route, and never the first" {
+  order = each(Order.all)
+  word = order.name
+  expect parse_command_line("home versus the {word} versus {word.upper_ascii()}")
+    == [:home, :versus, :reorder(order), :versus, :reorder(order)]
+  for line in ["{word}", "{word} versus hay", "hay {word}", "hay versus any {word}"] {
+    expect parse_command_line(line) fails :misplaced(order)
+  }
+
+  expect parse_command_line("hay versus auto {word}") fails :too_late(word)
+  for next in ["hay", "any", "auto", "home", "backwards"] {
+    expect parse_command_line("hay versus {word} {next}") fails :follows(next, order)
+  }
+}
+
+test "a typed line may begin with a reordering until the next truck has met a hazard" {
+  var route = Route.new(0, previous: [:hay, :toll, :toll])
+  route.check([:reorder(:backwards)])
+  _ = route.follow(:any)
+  expect route.check([:reorder(:backwards)]) fails :misplaced(:backwards)
+  route.check([:versus, :reorder(:backwards)])
+}
