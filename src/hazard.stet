@@ -39,3 +39,6 @@ pub fn Hazard.scene(self, clay: Clay) -> Scene {
 
   scene
 }
+
+// The clay as it's last seen in this hazard's scene, which is how a trip carries it on.
+pub fn Hazard.work(self, clay: Clay) -> Clay { @scene(clay).beats.last()?.0 else clay }

@@ -13,7 +13,9 @@ import ./trip { Trip }
 // The hazards are bridge, toll, stop, hay, pothole, roundabout, goose and thumb.
 // Say "any" to let the seed choose one, or "auto" to let it choose the rest.
 // Say "versus" to end one route and start another, with a neat house and the same seed.
-// A later route may be just "backwards", which reverses the hazards of the one before.
+// A later route may be one word that reorders the hazards of the route before it:
+// "backwards" reverses them, "mildest" changes the house least, and "wildest" most.
+// Those last two take up to six hazards.
 // Each trip plays in turn, and then a survey sets their houses side by side.
 // If you name no route, you're asked as the truck goes along.
 data Options {

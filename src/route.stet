@@ -1,7 +1,7 @@
 // Which hazards the truck meets: the ones that are named, and the ones that the seed chooses.
 import random
 import ./hazard { Hazard }
-import ./order { Order }
+import ./order { Order, longest_search }
 
 // What a word can ask for.
 pub type Step =
@@ -21,6 +21,7 @@ pub type BadWord =
   | nothing_after_versus
   | misplaced(Order)
   | follows(Text, Order)
+  | too_many(Order, Int)
 
 pub BadWord is Shown {
   fn text(self) -> LogLine {
@@ -31,6 +32,8 @@ pub BadWord is Shown {
       :nothing_after_versus => "versus needs a route after it"
       :misplaced(order) => "{order.name} has to come straight after versus"
       :follows(word, order) => "{word} can't follow {order.name}, which is a whole route"
+      :too_many(order, count) =>
+        "{order.name} can reorder up to {longest_search} hazards, and not {count}"
     }
   }
 }
@@ -102,16 +105,24 @@ pub fn Route.new(seed: Int, take previous: List<Hazard>? = none) -> Route {
   Route { met: [], is_over: false, previous, rng: random.new(seed) }
 }
 
-// Refuses a line of steps that can't all be taken from here, before any of them is.
+// Refuses a line of steps that can't all be taken from here, before any of them is. It only counts
+// the hazards, so that a refusal never waits for a search.
 pub fn Route.check(self, steps: [Step]) {
-  var is_empty = @met.is_empty(), is_first = @previous is none
+  var is_empty = @met.is_empty(), count = @met.size, previous_count: Int? = @previous?.size
   for step in steps {
     match step {
-      :meet(_) | :any | :auto | :home => {}
-      :reorder(order) => if is_first or not is_empty { fail BadWord.misplaced(order) }
+      :meet(_) | :any => count += 1
+      :auto => count = max(count, full_trip)
+      :home => {}
+      :reorder(order) => {
+        if not is_empty { fail BadWord.misplaced(order) }
+        count = previous_count else fail BadWord.misplaced(order)
+        if not order.can_arrange(count) { fail BadWord.too_many(order, count) }
+      }
       :versus => {
         if is_empty { fail BadWord.nothing_before_versus }
-        is_first = false
+        previous_count = count
+        count = 0
       }
     }
 

@@ -98,3 +98,23 @@ test "a typed line may begin with a reordering until the next truck has met a ha
   expect route.check([:reorder(:backwards)]) fails :misplaced(:backwards)
   route.check([:versus, :reorder(:backwards)])
 }
+
+test "mildest and wildest take up to six hazards, counting the seed's, and backwards any number" {
+  order = each(Order.mildest, Order.wildest)
+  six = each("hay hay hay hay hay hay", "any any any any any toll auto")
+  ending = "versus backwards versus {order.name}"
+  expect parse_command_line("{six} {ending}").last() == :reorder(order)
+  expect parse_command_line("any {six} {ending}") fails :too_many(order, 7)
+
+  // Only the route just before it counts.
+  expect parse_command_line("any {six} versus auto {ending}").last() == :reorder(order)
+}
+
+test "hazards from earlier lines count toward the six" {
+  var route = Route.new(0)
+  for _ in 0..6 { _ = route.follow(:any) }
+  route.check([:auto, :versus, :reorder(:mildest)])
+  expect route.check([:any, :versus, :reorder(:mildest)]) fails :too_many(:mildest, 7)
+  _ = route.follow(:any)
+  expect Route.new(0, previous: route.met).check([:reorder(:wildest)]) fails :too_many(:wildest, 7)
+}
