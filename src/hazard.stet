@@ -42,3 +42,15 @@ pub fn Hazard.scene(self, clay: Clay) -> Scene {
 
 // The clay as it's last seen in this hazard's scene, which is how a trip carries it on.
 pub fn Hazard.work(self, clay: Clay) -> Clay { @scene(clay).beats.last()?.0 else clay }
+
+// The clay once each of these hazards has worked on it in turn.
+pub spec fn worked(clay: Clay, hazards: [Hazard]) -> Clay {
+  first = hazards.first() else return clay
+  worked(first.work(clay), hazards[1..])
+}
+
+pub proof fn one_more_hazard(clay: Clay, hazards: [Hazard], last: Hazard) {
+  claim worked(clay, hazards + [last]) == last.work(worked(clay, hazards))
+
+  if hazards.first() is some(first) { one_more_hazard(first.work(clay), hazards[1..], last) }
+}

@@ -4,7 +4,8 @@ import system
 import tasks
 import ./canvas { Style }
 import ./frame { Frame }
-import ./hazard { Hazard }
+import ./clay { Clay }
+import ./hazard { Hazard, one_more_hazard, worked }
 import ./route { Route, Step }
 import ./survey { Delivery }
 import ./trip { Trip }
@@ -107,12 +108,22 @@ fn drive(
 ) -> Delivery {
   // A route has one trip, so its house is never swapped for a fresh one.
   claim Trip.new.calls.size <= 1
+  claim if succeeds { result.clay == worked(Clay.new(), result.hazards) }
 
   var journey = Trip.new(seed), way = Route.new(seed, previous)
   projector.show(journey.set_off())
   while not way.is_over {
+    invariant journey.clay == worked(Clay.new(), way.met)
+
     step = script.next(way)
-    for hazard in way.follow(step) { projector.show(journey.meet(hazard)) }
+    spec before = way.met
+    hazards = way.follow(step)
+    for at, hazard in hazards {
+      invariant journey.clay == worked(Clay.new(), before + hazards[..at])
+
+      projector.show(journey.meet(hazard))
+      proof one_more_hazard(Clay.new(), before + hazards[..at], hazard)
+    }
   }
 
   projector.show(journey.arrive())
@@ -121,6 +132,11 @@ fn drive(
 
 // If no steps are given, they're read from standard input as the trips go on.
 fn run(projector: Projector, seed: Int, steps: [Step]) {
+  // Each surveyed house is what its own hazards make of a neat one, whatever the others met.
+  claim before survey.lines(surveyed, _, _, _) {
+    every house in surveyed { house.clay == worked(Clay.new(), house.hazards) }
+  }
+
   var script = Script.new(steps), deliveries = List<Delivery>()
   loop {
     deliveries.push(drive(projector, seed, deliveries.last()?.hazards, edit script))

@@ -104,6 +104,7 @@ pub fn Trip.meet(edit self, hazard: Hazard) -> List<Frame> {
     and met == hazard
     and played.start == old @clay
     and @clay == played.clay_after(played.beats.size)
+  claim @clay == hazard.work(old @clay)
 
   action = hazard.scene(@clay)
   shed_before = @clay.roadside.size
