@@ -84,7 +84,6 @@ fn cheapest_from(first: Hazard, clay: Clay, hazards: [Hazard], price: Int) -> Ca
     }
   } by {
     if is_permutation(other, hazards) and other.first() == first {
-      prove other == [first] + other[1..]
       prove is_permutation(other[1..], left)
       prove damage(clay, other) == damage(first.work(clay), other[1..])
     }
