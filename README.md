@@ -8,10 +8,12 @@ it used to be, and he steps out for the paper from wherever the door has ended u
 Build it with `stet build`. It wants a terminal of at least 80 by 24, with 24-bit color.
 With only 24 rows, the question between hazards pushes the picture's top line out of view.
 
-    tmp/main                          # asks what comes next, a line at a time
-    tmp/main bridge toll stop hay     # these hazards, in this order
-    tmp/main hay stop toll bridge     # a different house
-    tmp/main --seed 7 auto            # the seed chooses
+    tmp/main                                 # asks what comes next, a line at a time
+    tmp/main bridge toll stop hay            # these hazards, in this order
+    tmp/main hay stop toll bridge            # a different house
+    tmp/main --seed 7 auto                   # the seed chooses
+    tmp/main bridge toll versus toll bridge  # both trips, and then both houses
+    tmp/main --survey auto versus wildest    # just the houses
     echo 'a low bridge, then a goose' | tmp/main --plain
 
 | Say | And |
@@ -27,6 +29,10 @@ With only 24 rows, the question between hazards pushes the picture's top line ou
 | `any`, or an empty line | the seed chooses one hazard |
 | `auto` | the seed brings the trip up to five hazards, and it ends |
 | `home` | the trip ends |
+| `versus` | the trip ends, and another truck sets off |
+| `backwards` | this truck meets the previous one's hazards in reverse |
+| `mildest` | it meets them in the order whose house differs from the neat one in the fewest places |
+| `wildest` | it meets them in the order whose house differs in the most |
 
 Each hazard works on the shape that the last one left, and may come any number of times. A trip of
 five takes about two minutes, and its last line says how to see it again.
@@ -34,11 +40,41 @@ five takes about two minutes, and its last line says how to see it again.
 `--pauses 50` halves the pauses, and `--pauses 0` leaves them out, as a pipe does by default.
 `--plain`, or setting `NO_COLOR`, draws in ASCII.
 
+## Comparing routes
+`versus` ends one route and starts another, and may follow `auto` or `home`. Each route starts with
+a neat house and the same seed, and its trip plays just as it would alone. The last line comes once,
+and spells out every route.
+
+`backwards`, `mildest` and `wildest` are each a whole route after the first, so they come straight
+after `versus`, and only `versus` may follow them. They reorder what the previous route met,
+including the seed's choices. `mildest` and `wildest` try every order of up to six hazards, which
+can take a few seconds, and refuse more. A tie goes to the order that's first alphabetically.
+A `versus` that ends an empty route, or the command line, is refused.
+
+Typed lines take the same words. A line may end with `versus`, and you're then asked about the next
+truck. The run ends with a line whose last step is `auto`, `home` or one of the three reorderings.
+The end of the input means `home`, or `auto` if this truck has met no hazard.
+
+If there are several routes, a survey follows their trips. `--survey` leaves out the frames and the
+pauses, keeps any prompts, and prints the survey even for one route. Each house gets an entry:
+
+    House 2: toll bridge
+      Lumps: 302 aboard (32 dented, 0 streaked), 14 by the road.
+      The door is on the ground floor, of all places.
+      Places that differ: 260 from the neat house, 117 from house 1.
+
+A lump may be both dented and streaked. Two houses differ in a place if their plain pictures, with
+the beds lined up, have different characters there, counting a blank.
+
+Then come the pictures, side by side, with as many in a row as fit the terminal (78 columns in a
+pipe), and always at least one. A plain one has a line for each row of clay, so every lump shows:
+`;` is a dent, and `"` a streak. A colored one has two rows to a line, in full daylight.
+
 ## What's proved, and what's tested
 These are proved, for any hazards in any order, and for any hazard that's added later:
 - **No clay is created or lost.** Each lump that set off is in exactly one place, on the house or on
   the roadside, and is still its own color. There are no others.
-- **It's the same clay all the way.** There's one trip, and only a hazard changes its clay. Each
+- **It's the same clay all the way.** A route has one trip, and only a hazard changes its clay. Each
   hazard starts from the shape that the last one was seen to leave, and is told nothing else, such
   as the seed.
 - **Each lump keeps its dent and its streak,** and what has come off stays on the roadside, from
@@ -52,6 +88,12 @@ These are proved, for any hazards in any order, and for any hazard that's added 
   each lump that's in shot, and none on the bed. The proof stops there: which frames are made, the
   choice of colors, where the house is put, what's drawn over it and the printing are only tested.
 - **When the seed picks a hazard,** it picks one that has come up no more often than any other.
+- **Each house that's given to the survey is its own route's.** It's what that route's hazards make
+  of a neat house, lump for lump, whatever the other trucks met. That the seed picks the same
+  hazards as it would for that route alone is only tested.
+- **No order of the same hazards is milder than `mildest`, or wilder than `wildest`,** and those two
+  and `backwards` keep just the hazards that they're given. That they're given the previous route's,
+  the count of places that differ, and who wins a tie are only tested.
 
 The proofs take the bed and the cab to be where src/plan.stet says. They don't show that the program
 never panics or hangs, and indexes and arithmetic are checked at run time.
@@ -65,6 +107,9 @@ The rest is only tested, much of it on generated trips:
 - **Order matters:** any two hazards leave the neat house differently in the other order.
 - **The arrival.** The owner is drawn at the doorstep, which isn't a crumb if there's a larger piece
   of door, and the caption says where that is.
+- **The survey.** Tests read its plain and colored pictures back, look for each lump, and count the
+  places that differ from what's printed. Its layout, its counts and the refusals are tested too,
+  and so is that each trip prints as it would alone.
 - The counts of lumps in the captions, the heaps' labels, the sky, the wobble, the thumbprints, the
   neighbors, the pauses, reading the route, and that a seed repeats its trip.
 
@@ -72,4 +117,5 @@ The rest is only tested, much of it on generated trips:
 src/plan.stet draws the neat house, src/knead.stet has the ways to work clay, and each file in
 src/hazards/ is one scene made of those, by way of src/scene.stet. To add a hazard, write its scene,
 list it in src/hazard.stet and in the help in src/main.stet, and say in src/hazard.tests what it does
-to a bent house.
+to a bent house. src/order.stet reorders a route, src/survey.stet lays out the survey, and
+src/portrait.stet draws each of its houses.

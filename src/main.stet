@@ -13,12 +13,17 @@ import ./trip { Trip }
 // A clay house rides down the highway, and keeps every dent that it collects.
 // The hazards are bridge, toll, stop, hay, pothole, roundabout, goose and thumb.
 // Say "any" to let the seed choose one, or "auto" to let it choose the rest.
-// Say "versus" to end one route and start another, with a neat house and the same seed.
-// A later route may be one word that reorders the hazards of the route before it:
-// "backwards" reverses them, "mildest" changes the house least, and "wildest" most.
-// Those last two take up to six hazards.
-// Each trip plays in turn, and then a survey sets their houses side by side.
-// If you name no route, you're asked as the truck goes along.
+// If you name none, you're asked as the truck goes along, and may type the same words.
+//
+// To compare routes, put "versus" between them: bridge toll versus toll bridge.
+// Each starts with a neat house and the same seed, and "home" is one with no hazards.
+// After the first, a whole route may be one word that reorders the route before it:
+//   backwards  reverses its hazards
+//   mildest    takes the order that differs from the neat house in the fewest places
+//   wildest    takes the order that differs in the most
+// Those last two take up to six hazards, and a tie goes to the first alphabetically.
+// Each trip plays in turn. A survey then counts each house's lumps, dents and streaks,
+// says where its door is and in how many places it differs, and draws them side by side.
 data Options {
   hazards: List<Text>,
   seed: Int?,    // repeat a trip

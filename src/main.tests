@@ -78,6 +78,15 @@ test "the help names every hazard" with scenarios {
   })
 }
 
+test "the help explains how to compare routes" with scenarios {
+  with_tool(() => {
+    help = run_command("--help").stdout
+    for word in ["versus", "backwards", "mildest", "wildest", "--survey"] {
+      expect help.contains(word)
+    }
+  })
+}
+
 test "frames are in color unless that's turned off" with scenarios {
   with_tool(() => {
     expect run_command("home").stdout.contains("\u{1b}[38;2;")

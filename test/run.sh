@@ -23,3 +23,14 @@ grep -qF "there's no hazard called moat" err
 awk 'BEGIN { for (n = 0; n < 1000; n++) print "any" }' | "$PROGRAM" --plain --seed 2 > out
 grep -qF "There isn't a mark on him." out
 awk '/lumps of clay/ { total = $6 + $10 } END { exit total != 316 }' out
+
+# The longest search, on the slowest hazards, finds orders on both sides of the one that's given.
+timeout 60 "$PROGRAM" --plain --survey bridge toll stop pothole roundabout thumb \
+  versus mildest versus wildest > out
+awk '/Places that differ/ { places[++n] = $4 }
+  END { exit !(n == 3 && places[2] < places[1] && places[1] < places[3]) }' out
+
+# Two hundred trucks meet the same hazards, and each delivers the same house.
+awk 'BEGIN { for (n = 0; n < 199; n++) print "auto versus" }' | "$PROGRAM" --survey --seed 2 > out
+test "$(grep -c ', 0 from house 1\.$' out)" = 199
+test "$(grep -oF -e '-.-' out | wc -l)" -eq 200
