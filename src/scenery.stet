@@ -16,8 +16,9 @@ fn sunrise(plum: Int, rose: Int, apricot: Int, warmth: F64) -> Color {
   }
 }
 
-// `altitude` runs from 0 at the horizon to 1 at the top of the picture.
-fn sky_color(warmth: F64, altitude: F64) -> Color {
+// `altitude` runs from 0 at the horizon to 1 at the top of the picture. It's inline so that a loop
+// over the sky works out `low` and `high` just once.
+inline fn sky_color(warmth: F64, altitude: F64) -> Color {
   low = sunrise(0x7c3a68, 0xe88878, 0xffd4a0, warmth)
   high = sunrise(0x3c1a46, 0x88487c, 0xf8a870, warmth)
   low.toward(high, altitude)
