@@ -1,9 +1,10 @@
 # Notes
 
 ## Open questions
-- **Where is the lawn in a colored survey picture?** The picture is only as wide and as tall as its
-  house, so the lawn is taken to lie behind the lowest rows, where a squat house may hide it. The
-  alternative is a line of lawn beneath, which would make the picture taller than its house.
+- **What does a hailstone do when the top of its column is door or bedroom?** Neither may come off
+  (rules 4 and 6), so they count as lumps of the column, stay, and may be dented. The stone takes
+  the rest of the top tenth, even from under a piece of door, and nothing lower in their place. The
+  alternatives are that the door shelters what's under it, or that the stone digs for its full tenth.
 
 ## Rules that must always hold
 1. No clay is created or lost. Every lump that set off is on the house or stuck to the roadside.
@@ -19,12 +20,16 @@
 10. No order of the same hazards is milder than `mildest`, or wilder than `wildest`.
 11. Each trip plays frame for frame as it would alone. A single trip without `--survey` prints only
     its prompts, its frames and the last line.
+12. Apart from what then comes loose, hail takes no more than a tenth of any column, rounded up.
+13. Viewers keep their seeds. The seed never chooses hail, and picks among the other eight as if any
+    hail weren't there. A run that doesn't name hail prints exactly as it did before there was any,
+    except for that word in the prompt and the help.
 
 ## Other rules
 - The shape depends only on the hazards and their order. The seed chooses hazards, and places the
   thumbprints and the wobble. With no `--seed`, there's a new one for each run, which all of its
   routes share.
-- The seed doesn't choose a hazard again until all of the others have come up as often.
+- The seed doesn't choose a hazard again until the rest of its eight have come up as often.
 - If any hazard is named on the command line, standard input isn't read.
 - The end of the input means `home`, or `auto` if this truck has met no hazard.
 - A typed line may begin or end with `versus`. The run ends with a line whose last step is `auto`,
@@ -46,6 +51,7 @@
 - The survey's pictures have two columns before each, and fill each row in order, up to the width
   that the terminal has then. That's 78 in a pipe, or if the terminal doesn't say. A label that's
   wider than its house is given the room that it needs.
+- A colored survey picture's lawn lies behind its lowest rows, where a squat house may hide it.
 - Frames stay in color in a pipe, since the color is the picture.
 - A dent is a mark on a lump, and goes wherever the lump does. A later hazard may fill in a hollow.
 - After each blow, a loose piece of up to 8 lumps falls to the roadside. A larger one, or one with
@@ -60,6 +66,9 @@
   fewer than 6 columns of yellow on a worn house, it brushes the bedroom too.
 - A goose's hole is only called goose-shaped if it has at least 14 of the goose's 21 lumps. If a
   bent house doesn't give a hazard its usual result, the caption says so.
+- Hail dents the highest lump that's left in each column before any loose piece falls or is strung
+  back on. The house is only called shorter all over if, after that, every column is lower than it
+  was. Otherwise it's shorter in places, or no shorter.
 - The bedroom never moves, so enough hazards wear the house down to that and the door.
 - If the door has been smeared into several patches, the owner comes out of the thickest. Lumps that
   only lie near each other aren't a patch. If it's too high to step from, the crane lets him down.
