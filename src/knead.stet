@@ -127,6 +127,36 @@ pub fn bruise(edit clay: Clay, test: fn(Spot) -> Bool) {
   }
 }
 
+// Where the lumps in one column are, from the bottom up.
+pub fn column(clay: Clay, x: Int) -> List<Spot> {
+  var lumps = List<Spot>()
+  for y in 0..plan.height {
+    if clay.at(Spot { x, y }) is not none { lumps.push(Spot { x, y }) }
+  }
+
+  lumps
+}
+
+// Knocks the top tenth off a column, rounded up, and dents the highest lump that's left. Any of
+// that tenth that's door or bedroom stays, and nothing is taken in its place.
+fn chip(edit clay: Clay, x: Int) {
+  claim clay.comes_from(old clay)
+
+  lumps = column(clay, x)
+  for spot in lumps.last_items(lumps.size.ceil_div(10)) {
+    if spot.is_soft() { clay.shed(spot) }
+  }
+
+  if column(clay, x).last() is some(top) { clay.dent(top) }
+}
+
+// Chips every column. Nothing settles in between, so it's as if they were all struck at once.
+pub fn pelt(edit clay: Clay) {
+  claim clay.comes_from(old clay)
+
+  for x in 0..plan.width { chip(edit clay, x) }
+}
+
 // A mold in the shape of a brush stroke, through points that are each an x, a y and a thickness.
 pub fn stroke(points: [(Int, Int, F64)], spot: Spot) -> F64 {
   var nearest = F64.infinity()
