@@ -8,6 +8,7 @@ import ./hazards/pothole
 import ./hazards/roundabout
 import ./hazards/goose
 import ./hazards/thumb
+import ./hazards/hail
 import ./scene { Scene }
 
 pub table Hazard | title: Str {
@@ -19,6 +20,7 @@ pub table Hazard | title: Str {
   roundabout     | "roundabout"
   goose          | "goose"
   thumb          | "thumb"
+  hail           | "hail"
 }
 
 // What this hazard does to this clay. Nothing else, such as the seed, has any say in it.
@@ -35,6 +37,7 @@ pub fn Hazard.scene(self, clay: Clay) -> Scene {
     :roundabout => roundabout.play(edit scene)
     :goose => goose.play(edit scene)
     :thumb => thumb.play(edit scene)
+    :hail => hail.play(edit scene)
   }
 
   scene

@@ -256,6 +256,27 @@ fn expect_thumb(before: Clay, action: Scene) {
   }
 }
 
+// How high the clay reaches in a column, or 0 if there's none.
+fn height_at(clay: Clay, x: Int) -> Int {
+  clay.spots().filter(spot => spot.x == x).map(spot => spot.y + 1).max() else 0
+}
+
+fn expect_hail(before: Clay, action: Scene) {
+  heights = List.filled_by(plan.width, x => (height_at(before, x), height_at(action.clay, x)))
+  is_lower_anywhere = heights.any(((was, now)) => now < was)
+  is_lower_everywhere = heights.all(((was, now)) => now == 0 or now < was)
+  expect (beat_with(action, "The house is a little shorter all over.") is not none)
+    == is_lower_everywhere
+  expect (beat_with(action, "shorter in places") is not none)
+    == (is_lower_anywhere and not is_lower_everywhere)
+  expect (beat_with(action, "no shorter") is not none) == not is_lower_anywhere
+
+  // One stone lands on each column.
+  (_, impact) = beat_with(action, "Tock.") else panic("no impact")
+  expect covered(impact).map(stone => (stone.x, stone.y))
+    == List.filled_by(plan.width, x => (x, heights[x].0)).filter(((_, y)) => y > 0)
+}
+
 // Each hazard on the route does what it's meant to, and its captions are true.
 fn expect_true_story(route: [Hazard]) {
   var clay = Clay.new()
@@ -270,6 +291,7 @@ fn expect_true_story(route: [Hazard]) {
       :roundabout => expect_roundabout(clay, action)
       :goose => expect_goose(clay, action)
       :thumb => expect_thumb(clay, action)
+      :hail => expect_hail(clay, action)
     }
 
     // A hazard isn't told what comes after it, so it can't know how anything will end up.

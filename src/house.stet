@@ -159,7 +159,7 @@ pub fn draw_snores(edit picture: Canvas, shot: Shot, right: Int, up: Int) {
 pub fn mound(wide: Int, tall: Int) -> List<Spot> {
   var places = List<Spot>()
   for y in 0..tall {
-    for x in -wide / 2..wide / 2 { places.push(Spot { x, y }) }
+    for x in -wide / 2..wide - wide / 2 { places.push(Spot { x, y }) }
   }
 
   places.sorted_by(place => (2 * place.x + 1).abs() + 2 * place.y)

@@ -11,8 +11,9 @@ import ./survey { Delivery }
 import ./trip { Trip }
 
 // A clay house rides down the highway, and keeps every dent that it collects.
-// The hazards are bridge, toll, stop, hay, pothole, roundabout, goose and thumb.
+// The hazards are bridge, toll, stop, hay, pothole, roundabout, goose, thumb and hail.
 // Say "any" to let the seed choose one, or "auto" to let it choose the rest.
+// Hail knocks up to a tenth off the top of each column, and the seed never chooses it.
 // If you name none, you're asked as the truck goes along, and may type the same words.
 //
 // To compare routes, put "versus" between them: bridge toll versus toll bridge.

@@ -130,19 +130,24 @@ pub fn Route.check(self, steps: [Step]) {
   }
 }
 
+// What the seed chooses from. Viewers keep their seeds, so this list and its order mustn't change.
+const seeded: List<Hazard> = [:bridge, :toll, :stop, :hay, :pothole, :roundabout, :goose, :thumb]
+
+// It isn't hail, and no hazard but hail has come up less often.
 spec fn is_rarest(hazard: Hazard, among: [Hazard]) -> Bool {
-  every other: Hazard {
-    among.count(met => met == hazard) <= among.count(met => met == other)
-  }
+  hazard != :hail
+    and (every other: Hazard {
+      other == :hail or among.count(met => met == hazard) <= among.count(met => met == other)
+    })
 }
 
-// No hazard comes up again until all of the others have come up as often.
+// None of the seed's hazards comes up again until all of the others have come up as often.
 fn Route.choose(edit self) -> Hazard {
   claim is_rarest(result, @met)
   claim @met == old @met
 
-  counts = Hazard.all.map(hazard => @met.count(met => met == hazard))
-  rarest = Hazard.all.filter(hazard => counts[Int(hazard)] == counts.min())
+  counts = seeded.map(hazard => @met.count(met => met == hazard))
+  rarest = seeded.filter(hazard => @met.count(met => met == hazard) == counts.min())
   @rng.choice(rarest) else panic("some hazard is the rarest")
 }
 
@@ -158,7 +163,7 @@ pub fn Route.follow(edit self, step: Step) -> List<Hazard> {
     :home | :versus => result.is_empty()
   }
 
-  // Whatever the seed adds had come up no more often than any other hazard.
+  // Whatever the seed adds isn't hail, and had come up no more often than any other of its eight.
   claim if step is :any | :auto {
     every at in (old @met).size..@met.size { is_rarest(@met[at], @met[..at]) }
   }

@@ -42,10 +42,11 @@ test "the seed finishes a trip without repeating a hazard" (seed: Int, named: Ha
   expect Set.of(route.met).size == 5 and route.is_over
 }
 
-test "the seed gets through every hazard before it starts again" (seed: Int) {
+test "the seed gets through every hazard but hail before it starts again" (seed: Int) {
   var route = Route.new(seed)
-  for _ in 0..2 * Hazard.all.size { _ = route.follow(:any) }
-  for round in route.met.chunks(Hazard.all.size) { expect Set.of(round).size == Hazard.all.size }
+  eight = Set.of(Hazard.all.filter(hazard => hazard != :hail))
+  for _ in 0..16 { _ = route.follow(:any) }
+  for round in route.met.chunks(8) { expect Set.of(round) == eight }
 }
 
 fn chosen(seed: Int) -> List<Hazard> {

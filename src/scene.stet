@@ -67,6 +67,8 @@ pub fn Scene.shove(edit self, lumps: [Spot], goal: fn(Spot) -> Spot) {
 
 pub fn Scene.crumble(edit self, near: Spot, count: Size) { knead.crumble(edit @clay, near, count) }
 
+pub fn Scene.pelt(edit self) { knead.pelt(edit @clay) }
+
 pub fn Scene.bruise(edit self, test: fn(Spot) -> Bool) { knead.bruise(edit @clay, test) }
 
 pub fn Scene.settle(edit self) { knead.settle(edit @clay) }

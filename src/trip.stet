@@ -126,23 +126,27 @@ pub fn Trip.meet(edit self, hazard: Hazard) -> List<Frame> {
   frames
 }
 
-const heap_width = 8
+// Nine heaps have to be narrower than eight, to leave a gap between each two.
+fn heap_width(heap_count: Int) -> Int {
+  if heap_count <= 8 { 8 } else { 7 }
+}
 
 // How wide a heap is in the last look back, with its label.
-fn room_for(hazard: Hazard) -> Int { max(heap_width, hazard.name.size) }
+fn room_for(hazard: Hazard, wide: Int) -> Int { max(wide, hazard.name.size) }
 
 // All that has come off, in a heap for each kind of hazard, and a count of all the clay.
 fn Trip.look_back(self) -> Frame {
   var heaps = Map<Hazard, List<Lump>>()
   for at, lump in @clay.roadside { heaps.get_or_insert(@falls[at].hazard, []).push(lump) }
 
-  mound = house.mound(heap_width, canvas.height - 2)
-  spare = canvas.width - heaps.keys().sum(hazard => room_for(hazard))
+  wide = heap_width(heaps.size)
+  mound = house.mound(wide, canvas.height - 2)
+  spare = canvas.width - heaps.keys().sum(hazard => room_for(hazard, wide))
   var picture = scenery.backdrop(@shot), position = 0, used = 0
   for hazard, lumps in heaps {
-    middle = used + room_for(hazard) / 2 + (2 * position + 1) * spare / (2 * heaps.size)
+    middle = used + room_for(hazard, wide) / 2 + (2 * position + 1) * spare / (2 * heaps.size)
     position += 1
-    used += room_for(hazard)
+    used += room_for(hazard, wide)
     for at, lump in lumps {
       house.draw_lump(edit picture, @shot, middle + mound[at].x, 2 + mound[at].y, lump)
     }

@@ -219,6 +219,26 @@ test "any two labels can be read side by side, anywhere in a full row of heaps" 
   }
 }
 
+test "what hail knocks off has a heap of its own" {
+  var trip = Trip.new(0)
+  for hazard in [Hazard.hail, Hazard.goose, Hazard.hail] { _ = trip.meet(hazard) }
+  expect labels(trip) == ["hail", "goose"]
+  expect trip.falls[..46].all(fall => fall.hazard == :hail)
+}
+
+test "nine heaps stand apart, and any one has room for nearly all that can come off" {
+  var trip = Trip.new(0)
+  for _ in 0..20 { _ = trip.meet(:hail) }
+  expect trip.falls.size > 200
+
+  for at, edit fall in trip.falls { fall.hazard = Hazard.all[at % 9] }
+  lines = trip.look_back().picture.lines(:plain)
+  expect lines[lines.size - 2].replace(",", " ").words().map(base => base.size) == List.filled(9, 7)
+
+  for at, edit fall in trip.falls { fall.hazard = Hazard.all[min(at, 8)] }
+  expect_heap(Screen.of(trip.look_back().picture), trip.shot, trip.clay.roadside, canvas.height)
+}
+
 test "the house wobbles and the clay boils, even while nothing happens" {
   var trip = Trip.new(5)
   pictures = [0, 1, 2].map(_ => trip.film(Beat { pause: 1s }).text(:colored))
