@@ -595,3 +595,306 @@ test "a search of more than six hazards is refused, and none of its typed line h
       == "wide-load: \"mildest\" can reorder up to 6 hazards, and not 7\n"
   })
 }
+
+test "hail leaves the house shorter, and dented on top" with scenarios {
+  expect_output(
+    "--plain --survey --seed 1 hail",
+    `
+
+        House 1: hail
+          Lumps: 270 aboard (25 dented, 0 streaked), 46 by the road.
+          The door is on the ground floor, of all places.
+          Places that differ: 71 from the neat house.
+
+                 ;;    ;;
+               ;;^^;;  ^H
+              ;^^^^^^; ^^
+            ;;^^^^^^^^;^^
+          ;;^^^^^^^^^^^^^;
+        ;;################;;
+        ###++####++####++###
+        ###++####++####++###;
+        ####################=;;
+        %%%%%%#########DDDD#===;
+        %oooo%#       #DDDD#=  =
+        %oooo%#  -.-  #DDDD#=  =
+        %oooo%#       #DD*D#=  =
+        %oooo%#       #DDDD#====;
+        %%%%%%#########DDDD#= = =
+        %%%%%%#########DDDD#=====
+        House 1
+
+        The end. To see it again: --seed 1 hail
+
+      `,
+  )
+}
+
+test "hail may come again" with scenarios {
+  expect_output(
+    "--plain --survey --seed 1 Hail, then hail",
+    `
+
+        House 1: hail hail
+          Lumps: 226 aboard (25 dented, 0 streaked), 90 by the road.
+          The door is on the ground floor, of all places.
+          Places that differ: 115 from the neat house.
+
+                 ;;    ;;
+               ;;^^;;; ^^
+              ;^^^^^^^ ^^
+            ;;########;##
+          ;;+####++####++;
+        ;;#++####++####++#;;
+        ####################;
+        %%%%%%#########DDDD#=;;
+        %oooo%#       #DDDD#=  ;
+        %oooo%#  -.-  #DDDD#=  =
+        %oooo%#       #DD*D#=  =
+        %oooo%#       #DDDD#====
+        %%%%%%#########DDDD#= = ;
+        %%%%%%#########DDDD#=====
+        House 1
+
+        The end. To see it again: --seed 1 hail hail
+
+      `,
+  )
+}
+
+test "hail is reversed like any other hazard" with scenarios {
+  expect_output(
+    "--plain --survey --seed 1 goose hail versus backwards",
+    `
+
+        House 1: goose hail
+          Lumps: 251 aboard (48 dented, 0 streaked), 65 by the road.
+          The door is on the ground floor, of all places.
+          Places that differ: 113 from the neat house.
+
+        House 2: hail goose
+          Lumps: 249 aboard (48 dented, 0 streaked), 67 by the road.
+          The door is on the ground floor, of all places.
+          Places that differ: 115 from the neat house, 4 from house 1.
+
+               ;;;;    ;;                   ;;    ;;
+               ^^^^;;  ^H                 ;;^^;;  ^H
+              ;^^^^^^; ^^                ;^^^^^^; ^^
+            ;;^^^^^^^^;^^              ;;^^^^^^^^;^^
+          ;;^^^;;^^^^^^^^;           ;;^^^;;^^^^^^^^;
+        ;;;;##;  ;########;;       ;;;;##;  ;########;;
+        #;  ;;   ;;####++###       #;  ;;   ;;####++###
+        ;          ;###++###;      ;          ;###++###;
+        #;;;;    ;;#########=;;    #;;;;    ;;#########=;;
+        %%%%%;;;;######DDDD#===;   %%%%%;;;;######DDDD#===;
+        %oooo%#       #DDDD#=  =   %oooo%#       #DDDD#=  =
+        %oooo%#  -.-  #DDDD#=  =   %oooo%#  -.-  #DDDD#=  =
+        %oooo%#       #DD*D#=  =   %oooo%#       #DD*D#=  =
+        %oooo%#       #DDDD#====;  %oooo%#       #DDDD#====;
+        %%%%%%#########DDDD#= = =  %%%%%%#########DDDD#= = =
+        %%%%%%#########DDDD#=====  %%%%%%#########DDDD#=====
+        House 1                    House 2
+
+        The end. To see it again: --seed 1 goose hail versus hail goose
+
+      `,
+  )
+}
+
+test "mildest and wildest reorder hail" with scenarios {
+  expect_output(
+    "--plain --survey --seed 1 hail toll hay versus mildest versus wildest",
+    `
+
+        House 1: hail toll hay
+          Lumps: 266 aboard (35 dented, 67 streaked), 50 by the road.
+          The door is on the ground floor, of all places.
+          Places that differ: 230 from the neat house.
+
+        House 2: hay hail toll
+          Lumps: 265 aboard (37 dented, 54 streaked), 51 by the road.
+          The door is on the ground floor, of all places.
+          Places that differ: 222 from the neat house, 79 from house 1.
+
+        House 3: toll hail hay
+          Lumps: 268 aboard (34 dented, 68 streaked), 48 by the road.
+          The door is on the ground floor, of all places.
+          Places that differ: 232 from the neat house, 14 from house 1.
+
+                   ;                         ;
+                ;;;^;                     ;;;^;
+                ^^^^^;                    ^^^^^;
+              ;;^^^^^^                  ;;"^^^^^
+             ;^^#^^^^^   ;;            """"^^^^^   ;;
+            ;#######^^;  ^H           """"""""^^;  ^H
+           ;#++####+##^; ^^          ""+""#"""""^; ^^
+          """+####++#^^;^^           ##++####+""^^;^^
+        """""""""+#^^^^^; =;       ";#####%###""^^^^^;
+         """"""""""""""""##;;==    ""##o%%oo%%##"""### =;=
+          #;;o"""""""""""""""""""   #;;ooooooo%%"""""""===
+          #;;oooo%oo"""""""""""""   #;;oooo%oo%%""""""""==;
+          #;;%%%%%%%%%####"""""""   #;;%%%%%%%%%####"""""""
+                #########DDDD#=;          #########DDDD#=;
+                #       #DDDD#=;          #       #DDDD#=;
+                #  -.-  #DDDD#=;          #  -.-  #DDDD#=;
+                #       #DD*D#=;          #       #DD*D#=;
+                #       #DDDD#=           #       #DDDD#=
+                #########DDDD#=           #########DDDD#=
+                #########DDDD#=           #########DDDD#=
+        House 1                    House 2
+
+                   ;
+                 ;;^;
+                ;^^^^;
+              ;;^^^^^^
+            ;;^^#^^^^^   ;;
+           ;^#######^^;  ^H
+           ##++####+##^; ^^
+          """+####++#^^;^^
+        """""""""+#^^^^^;   ;
+         """"""""""""""""##;;;=
+          #;;o"""""""""""""""""""
+          #;;ooooooo"""""""""""""
+         ;#;%%%%%%%%%%####""""""""
+                #########DDDD#=;
+                #       #DDDD#=;
+                #  -.-  #DDDD#=;
+                #       #DD*D#=;
+                #       #DDDD#=
+                #########DDDD#=
+                #########DDDD#=
+        House 3
+
+        The end. To see it again: --seed 1 hail toll hay versus hay hail toll versus toll hail hay
+
+      `,
+  )
+}
+
+test "hail counts toward the five of auto, and the seed chooses as it would without it"
+    with scenarios {
+  expect_output(
+    "--plain --survey --seed 7 hail auto",
+    `
+
+        House 1: hail roundabout toll thumb goose
+          Lumps: 234 aboard (57 dented, 0 streaked), 82 by the road.
+          The door is upstairs.
+          Places that differ: 318 from the neat house.
+
+                     ;
+          ^          ;#
+          ;;         ^#
+         ;#;         #=#
+         ^;;         ;#=
+         ^;           #=
+        ;;#          ##D
+        ;;;+         ;;#=
+         ^#+         D^H
+         +^D;       D=D^^
+         #DDD       D====%^ =;=
+         #^^#;;   DD*####=%##==
+          ;;#;;;  ;DDDDDD##%%##;
+          ;  ;;   D;DDDDDD%o%##;
+              ;     ;D%%%%o%;;==
+              ;   ;;#%D%oooo%^;;=
+              D;;;######%ooo%;;
+               #       #ooo%#%;
+               #  -.-  #%ooo##;
+               #       #%o%%+#;
+               #       #%%##++
+               #########%%#+##
+               ##############^
+        House 1
+
+        The end. To see it again: --seed 7 hail roundabout toll thumb goose
+
+      `,
+  )
+}
+
+test "the seed starts its eight again before it would choose hail" with scenarios {
+  expect_output(
+    "--plain --survey --seed 2 bridge toll stop hay pothole roundabout goose thumb any",
+    `
+
+        House 1: bridge toll stop hay pothole roundabout goose thumb bridge
+          Lumps: 250 aboard (77 dented, 86 streaked), 66 by the road.
+          The door is on top of the house.
+          Places that differ: 348 from the neat house.
+
+              DD
+          ;DDDD*D
+         ^^^DDD#
+         ^^"^D
+        ^^^^;"
+        ^^^^^^;
+        ^^^^^^""D
+         ^^^^^^^D;D
+         "^^^D"^^DDDDD
+          ""^;^"^"^DD""D"""
+           ^;;;^^;#;"""^D"DD"
+          "";;;o^;;^;;"""""         """"""";";";"";
+           ^^;;;;;;D;" ;";""%       "         =;=;
+                 ##;;;;###          "
+                 #       #         ""
+              #^"#  -.-  #o%"     ""
+            ##+^##       #"""%"  ""
+            ;#+#%#       #""%"+;;"
+            ###+%#########""""+;^
+            +##%%;;;;;;;;;%%##+;^
+        House 1
+
+        The end. To see it again: --seed 2 bridge toll stop hay pothole roundabout goose thumb bridge
+
+      `,
+  )
+}
+
+test "the prompt lists hail last, and it may be typed" with scenarios {
+  question = "  What's next?  bridge toll stop hay pothole roundabout goose thumb hail\n"
+    + "  (Enter: the seed chooses one.  auto: it chooses the rest.  home: arrive.)\n"
+  expected = `
+
+      House 1: bridge hail roundabout
+        Lumps: 263 aboard (40 dented, 0 streaked), 53 by the road.
+        The door is upstairs.
+        Places that differ: 271 from the neat house.
+
+            ;
+           ^;
+        ;^^;
+       ^^^;
+       ^^^;;
+      ^^^^^^^
+        ^^^^^^
+           ^^^^^=%===
+             ^^====DD#####
+             #;;;=###DDDDD#%
+            #;;#;;+#D*DDDDD%o%
+          #^#;#+DDDDDDD%%%%o%#
+          ^;;;###DDDDD%D%oooo%#;;
+          ;;;;###########%ooo%#==;
+          ;;;;###       #ooo%#%  =
+          ;^;##D#  -.-  #%ooo#%  =
+          ;^;#+##       #%o%%+%  =
+          ^^;++##       #%%##+##==;
+          ^;#+###########%%#+## = =
+          ;;#################;+;===
+      House 1
+
+      The end. To see it again: --seed 3 bridge hail roundabout
+
+    `
+  with_tool(() => {
+    result = run_command("--plain --survey --seed 3", input: "bridge\nhail\n\nhome\n")
+    expect result.exit_code == 0 and result.stderr == ""
+    expect result.stdout == question.repeat(4) + expected
+  })
+}
+
+test "hail counts toward the six of a search" with scenarios {
+  with_tool(() => {
+    expect_refused("--survey hail hail hail bridge toll hay goose versus mildest", "mildest")
+  })
+}
