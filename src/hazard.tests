@@ -1,6 +1,7 @@
 import random
 import ./clay { Lump }
 import ./helpers { after }
+import ./knead
 import ./plan { Part, Spot }
 import ./scene { Beat }
 import ./scenery { deck_level }
@@ -261,7 +262,34 @@ fn height_at(clay: Clay, x: Int) -> Int {
   clay.spots().filter(spot => spot.x == x).map(spot => spot.y + 1).max() else 0
 }
 
+// What the stones do, from the ticket's words. A lump goes if those above it don't yet make a tenth
+// of its column, unless it's door or bedroom.
+fn after_stones(before: Clay) -> Clay {
+  var clay = copy before
+  lumps = before.spots()
+  for spot in lumps {
+    column = lumps.filter(other => other.x == spot.x)
+    is_struck = 10 * column.count(other => other.y > spot.y) < column.size
+    if is_struck and not spot.is_in_bedroom() and before.at(spot)?.part.noun != "door" {
+      clay.shed(spot)
+    }
+  }
+
+  left = clay.spots()
+  for spot in left {
+    if left.all(other => other.x != spot.x or other.y <= spot.y) { clay.dent(spot) }
+  }
+
+  clay
+}
+
 fn expect_hail(before: Clay, action: Scene) {
+  var expected = after_stones(before)
+  knead.settle(edit expected)
+  expect action.clay.cells == expected.cells
+  expect action.clay.roadside.sorted_by(lump => lump.id)
+    == expected.roadside.sorted_by(lump => lump.id)
+
   heights = List.filled_by(plan.width, x => (height_at(before, x), height_at(action.clay, x)))
   is_lower_anywhere = heights.any(((was, now)) => now < was)
   is_lower_everywhere = heights.all(((was, now)) => now == 0 or now < was)
@@ -310,6 +338,16 @@ test "the story is true until the house is worn down" (seed: Int) {
   set_time_limit(120s)
   var rng = random.new(seed)
   expect_true_story(List.filled_by(40, _ => Hazard.all[rng.below(Hazard.all.size)]))
+}
+
+test "the story is true when every other hazard or so is hail" (seed: Int) {
+  set_time_limit(120s)
+  var rng = random.new(seed)
+  expect_true_story(List.filled_by(24, _ => if rng.below(2) == 0 {
+    Hazard.hail
+  } else {
+    Hazard.all[rng.below(Hazard.all.size)]
+  }))
 }
 
 // In a random route, an early cart has nearly always left a streak already.
@@ -372,6 +410,13 @@ test "a caption owns up when a bent house doesn't do as the neat one does" {
       hay stop toll hay hay hay stop bridge hay thumb goose stop roundabout
       """,
   )
+}
+
+test "hail only leaves the house shorter all over if it can get at every column" {
+  set_time_limit(120s)
+  expect_told("The house is a little shorter all over.", "hail")
+  expect_told("shorter in places", "pothole hail")
+  expect_told("no shorter", "hail ".repeat(20))
 }
 
 test "the driver isn't promised shade that a bridge then takes away" {

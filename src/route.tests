@@ -49,9 +49,30 @@ test "the seed gets through every hazard but hail before it starts again" (seed:
   for round in route.met.chunks(8) { expect Set.of(round) == eight }
 }
 
+test "the seed picks as if any hail weren't there" (seed: Int, named: List<Hazard?>) {
+  var stormy = Route.new(seed), dry = Route.new(seed)
+  for hazard in named {
+    step = hazard.map(it => Step.meet(it)) else :any
+    met = stormy.follow(step)
+    if hazard != :hail { expect dry.follow(step) == met }
+  }
+}
+
+test "hail takes the place of the last hazards that auto would meet" (seed: Int) {
+  storms = List.filled(each(0..=6), Hazard.hail)
+  var route = Route.new(seed)
+  for hazard in storms { _ = route.follow(:meet(hazard)) }
+  expect route.follow(:auto) == chosen(seed).first_items(max(5 - storms.size, 0))
+}
+
 fn chosen(seed: Int) -> List<Hazard> {
   var route = Route.new(seed)
   route.follow(:auto)
+}
+
+test "seeds choose what they did before there was hail" {
+  expect spell(chosen(0)) == "pothole goose bridge hay roundabout"
+  expect spell(chosen(99999)) == "thumb roundabout pothole bridge stop"
 }
 
 test "a seed always chooses the same trip, and other seeds choose others" {
