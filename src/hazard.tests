@@ -196,6 +196,11 @@ fn expect_stop(before: Clay, action: Scene) {
 // A streak doesn't show on the door.
 fn is_yellow(lump: Lump) -> Bool { lump.is_streaked and not lump.part.is_door() }
 
+// A cart has one of four loads, and brushes a band that climbs toward the back.
+fn is_in_reach_of_a_cart(spot: Spot) -> Bool {
+  [4, 8, 12, 16].any(row => (spot.y - row - max(38 - spot.x, 0) / 6).abs() <= 1)
+}
+
 fn expect_hay(before: Clay, action: Scene) {
   streak =
     action.clay.spots().filter(spot => action.clay.at(spot) is some(lump) and is_yellow(lump))
@@ -203,7 +208,8 @@ fn expect_hay(before: Clay, action: Scene) {
 
   // A house that's mostly clean gets more of it, though some rows are out of any cart's reach.
   clean = lumps_where(before, _ => true).filter(lump => not lump.is_streaked).map(lump => lump.id)
-  if clean.size * 4 > before.spots().size * 3 {
+  is_any_in_reach = lumps_where(before, is_in_reach_of_a_cart).any(lump => not lump.is_streaked)
+  if clean.size * 4 > before.spots().size * 3 and is_any_in_reach {
     expect lumps_where(action.clay, _ => true).any(lump => lump.is_streaked and clean.has(lump.id))
   }
 }
@@ -440,4 +446,12 @@ test "a hay cart leaves some yellow, even on a house that's mostly door" {
     toll bridge bridge goose roundabout pothole hay
     """)
   expect lumps_where(after(route), _ => true).any(lump => is_yellow(lump))
+}
+
+test "a house keeps its streak when hail has left nothing clean within a cart's reach" {
+  set_time_limit(120s)
+  expect_true_story(route_of("""
+    goose hail hail hail hail hail roundabout hail bridge roundabout hail hail goose hay
+    hail hail hail thumb hay
+    """))
 }
