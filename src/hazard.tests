@@ -165,8 +165,14 @@ fn expect_toll(before: Clay, action: Scene) {
   }
 
   (clay, beat) = beat_with(action, " is now upstairs") else {
-    // The house only scrapes through if there was next to nothing on its ground floor.
+    // The house only scrapes through if there was next to nothing on its ground floor, or if the
+    // main thing that went upstairs has all come off since.
+    (squeezed, _) = beat_with(action, "Ploop.") else panic("no squeeze")
+    raised = journeys(before, squeezed).filter(each => each.from.y < 7 <= each.to.y)
+    victim = knead.noun_for(squeezed, raised.map(each => each.to))
+    lost = action.clay.roadside[squeezed.roadside.size..].count(lump => lump.part.noun == victim)
     expect before.spots().count(spot => spot.y < 7 and spot.is_soft() and spot.x < 39) < 20
+      or 0 < raised.count(each => each.noun == victim) <= lost
     return
   }
 
@@ -454,4 +460,15 @@ test "a house keeps its streak when hail has left nothing clean within a cart's 
     goose hail hail hail hail hail roundabout hail bridge roundabout hail hail goose hay
     hail hail hail thumb hay
     """))
+}
+
+test "a toll booth doesn't say that something is upstairs once it has come off" {
+  set_time_limit(120s)
+  expect_told(
+    "scrapes through",
+    """
+      hail bridge bridge roundabout hay hay stop bridge goose thumb hay roundabout pothole hail
+      goose bridge thumb toll toll stop pothole bridge thumb hail pothole thumb toll
+      """,
+  )
 }
