@@ -26,6 +26,7 @@ With only 24 rows, the question between hazards pushes the picture's top line ou
 | `roundabout` | everything is stirred around the bed |
 | `goose` | there's a goose-shaped hole |
 | `thumb` | a thumb comes out of the sky, and tries to help |
+| `hail` | the house is a little shorter all over. The seed never chooses this one |
 | `any`, or an empty line | the seed chooses one hazard |
 | `auto` | the seed brings the trip up to five hazards, and it ends |
 | `home` | the trip ends |
@@ -36,6 +37,11 @@ With only 24 rows, the question between hazards pushes the picture's top line ou
 
 Each hazard works on the shape that the last one left, and may come any number of times. A trip of
 five takes about two minutes, and its last line says how to see it again.
+
+A hailstone falls on each column of the house at once. It knocks off the top tenth of that column's
+lumps, rounded up and not counting gaps, and dents the highest that's left. The door and the bedroom
+stay on. Hail counts toward the five of `auto` and the six of `mildest` and `wildest`, but the seed
+picks as if it weren't there: `hail auto` is hail, and then the first four hazards of `auto`.
 
 `--pauses 50` halves the pauses, and `--pauses 0` leaves them out, as a pipe does by default.
 `--plain`, or setting `NO_COLOR`, draws in ASCII.
@@ -87,7 +93,12 @@ These are proved, for any hazards in any order, and for any hazard that's added 
 - **The house that's drawn is that clay,** on the road and in its lot. Drawing it paints a pixel for
   each lump that's in shot, and none on the bed. The proof stops there: which frames are made, the
   choice of colors, where the house is put, what's drawn over it and the printing are only tested.
-- **When the seed picks a hazard,** it picks one that has come up no more often than any other.
+- **Hailstones take no more than a tenth of any column,** rounded up. They take just the lumps of
+  the top tenth that aren't door or bedroom, and the highest that's left has a dent. That they dent
+  nothing else, and that hail's scene drops them once and then lets loose pieces settle, is only
+  tested.
+- **When the seed picks a hazard,** it isn't hail, and it has come up no more often than any other
+  of the eight. That hail has no effect on which one it picks is only tested.
 - **Each house that's given to the survey is its own route's.** It's what that route's hazards make
   of a neat house, lump for lump, whatever the other trucks met. That the seed picks the same
   hazards as it would for that route alone is only tested.
@@ -103,7 +114,8 @@ The rest is only tested, much of it on generated trips:
   prop or a letter, for the whole sleeper, and for each fallen lump in the place where it stuck.
   Dents are darker and streaks are yellow, and main prints the frames in order.
 - **What each hazard does,** and that the caption which reports it is true, on the neat house and on
-  houses that up to 39 hazards have bent.
+  houses that up to 39 hazards have bent. Hail is compared with a slow model, lump for lump.
+- **Old seeds still work:** a few trips without hail are pinned to what they printed before it.
 - **Order matters:** any two hazards leave the neat house differently in the other order.
 - **The arrival.** The owner is drawn at the doorstep, which isn't a crumb if there's a larger piece
   of door, and the caption says where that is.
@@ -117,5 +129,6 @@ The rest is only tested, much of it on generated trips:
 src/plan.stet draws the neat house, src/knead.stet has the ways to work clay, and each file in
 src/hazards/ is one scene made of those, by way of src/scene.stet. To add a hazard, write its scene,
 list it in src/hazard.stet and in the help in src/main.stet, and say in src/hazard.tests what it does
-to a bent house. src/order.stet reorders a route, src/survey.stet lays out the survey, and
-src/portrait.stet draws each of its houses.
+to a bent house. The seed has its own list in src/route.stet, and changing that changes every seed's
+trip. src/order.stet reorders a route, src/survey.stet lays out the survey, and src/portrait.stet
+draws each of its houses.

@@ -78,6 +78,13 @@ test "the help names every hazard" with scenarios {
   })
 }
 
+test "the help describes hail" with scenarios {
+  with_tool(() => {
+    help = run_command("--help").stdout
+    expect help.contains("a tenth off the top") and help.contains("the seed never chooses it")
+  })
+}
+
 test "the help explains how to compare routes" with scenarios {
   with_tool(() => {
     help = run_command("--help").stdout

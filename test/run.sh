@@ -24,6 +24,15 @@ awk 'BEGIN { for (n = 0; n < 1000; n++) print "any" }' | "$PROGRAM" --plain --se
 grep -qF "There isn't a mark on him." out
 awk '/lumps of clay/ { total = $6 + $10 } END { exit total != 316 }' out
 
+# So does a thousand with hail as every other one, which leaves nine heaps in the mirror.
+{
+  echo bridge toll stop hay pothole roundabout goose thumb
+  awk 'BEGIN { for (n = 0; n < 496; n++) print "hail any" }'
+} | "$PROGRAM" --plain --seed 2 > out
+grep -qF "There isn't a mark on him." out
+grep -qE '^ *bridge +toll +stop +hay +pothole +roundabout +goose +thumb +hail$' out
+awk '/lumps of clay/ { total = $6 + $10 } END { exit total != 316 }' out
+
 # The longest search, on the slowest hazards, finds orders on both sides of the one that's given.
 timeout 60 "$PROGRAM" --plain --survey bridge toll stop pothole roundabout thumb \
   versus mildest versus wildest > out
