@@ -40,8 +40,9 @@ five takes about two minutes, and its last line says how to see it again.
 
 A hailstone falls on each column of the house at once. It knocks off the top tenth of that column's
 lumps, rounded up and not counting gaps, and dents the highest that's left. The door and the bedroom
-stay on. Hail counts toward the five of `auto` and the six of `mildest` and `wildest`, but the seed
-picks as if it weren't there: `hail auto` is hail, and then the first four hazards of `auto`.
+stay on. Any piece that this cuts loose then falls off or is strung back on, so a column may end up
+losing more. Hail counts toward the five of `auto` and the six of `mildest` and `wildest`, but the
+seed picks as if it weren't there: `hail auto` is hail, and then the first four hazards of `auto`.
 
 `--pauses 50` halves the pauses, and `--pauses 0` leaves them out, as a pipe does by default.
 `--plain`, or setting `NO_COLOR`, draws in ASCII.
@@ -85,26 +86,27 @@ These are proved, for any hazards in any order, and for any hazard that's added 
   as the seed.
 - **Each lump keeps its dent and its streak,** and what has come off stays on the roadside, from
   each frame to the next.
-- **The sleeper is unharmed.** From the start, no clay is in the bed, and no gap touches it. No clay
-  gets into the cab either.
+- **The sleeper is unharmed.** No clay is ever in the bed, and the walls around it never open. No
+  clay gets into the cab either.
 - **No piece of the door comes off,** and the spot that's picked as the doorstep is part of it.
 - **The house stays in one piece** in each frame. That the neat house starts out that way is only
-  tested, and so is that sticking the loose pieces back on always finishes.
-- **The house that's drawn is that clay,** on the road and in its lot. Drawing it paints a pixel for
-  each lump that's in shot, and none on the bed. The proof stops there: which frames are made, the
-  choice of colors, where the house is put, what's drawn over it and the printing are only tested.
-- **Hailstones take no more than a tenth of any column,** rounded up. They take just the lumps of
-  the top tenth that aren't door or bedroom, and the highest that's left has a dent. That they dent
-  nothing else, and that hail's scene drops them once and then lets loose pieces settle, is only
   tested.
-- **When the seed picks a hazard,** it isn't hail, and it has come up no more often than any other
-  of the eight. That hail has no effect on which one it picks is only tested.
+- **The house that's drawn is that clay,** on the road and in its lot. In color, each lump that's
+  in shot gets a pixel, and none is painted on the bed. The rest of what you see is only tested: the
+  letters of `--plain`, the choice of colors, where the house is put, what's drawn over it, and
+  which frames are printed.
+- **Hailstones take no more than a tenth of any column,** rounded up, apart from what then comes
+  loose. They take the whole top tenth but for any door or bedroom, and the highest lump that's left
+  has a dent. That's proved of one fall of stones. It's only tested that `hail` is exactly one fall,
+  that it dents nothing else, and what becomes of the loose pieces.
+- **The seed never picks hail.** Of the other eight hazards, it picks one that this truck has met
+  least often. That hail has no effect on which one it picks is only tested.
 - **Each house that's given to the survey is its own route's.** It's what that route's hazards make
   of a neat house, lump for lump, whatever the other trucks met. That the seed picks the same
   hazards as it would for that route alone is only tested.
 - **No order of the same hazards is milder than `mildest`, or wilder than `wildest`,** and those two
-  and `backwards` keep just the hazards that they're given. That they're given the previous route's,
-  the count of places that differ, and who wins a tie are only tested.
+  and `backwards` neither add a hazard nor drop one. It's only tested that they start from the
+  previous route, that the places that differ are counted correctly, and which order wins a tie.
 
 The proofs take the bed and the cab to be where src/plan.stet says. They don't show that the program
 never panics or hangs, and indexes and arithmetic are checked at run time.
