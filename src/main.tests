@@ -905,3 +905,283 @@ test "hail counts toward the six of a search" with scenarios {
     expect_refused("--survey hail hail hail bridge toll hay goose versus mildest", "mildest")
   })
 }
+
+test "a door far out in front isn't halfway up the wall" with scenarios {
+  expect_output(
+    "--plain --survey --seed 1 hail stop roundabout hail roundabout hail stop",
+    `
+
+        House 1: hail stop roundabout hail roundabout hail stop
+          Lumps: 179 aboard (61 dented, 0 streaked), 137 by the road.
+          The door is out in front, in midair.
+          Places that differ: 319 from the neat house.
+
+                  o;;;
+                  oo#;;
+                   o%#+;;
+                 oooo%##    #  ;;^#;;;;DD;;D;
+               ;%%######DDDD##;#^;DDDDD;D;D;D;*D;
+            ;;;o%%###++   D#^#;DD;         ==;;DDD
+           ;#o#########   ^D#^;               ;DDD#
+          ##+%#       #                        ;;D;
+          ##%%#  -.-  #                         =
+         ;###%#       #
+         ^;##%#       #
+         ;#+###########
+        #;;+###########
+        House 1
+
+        The end. To see it again: --seed 1 hail stop roundabout hail roundabout hail stop
+
+      `,
+  )
+}
+
+test "a door far out in front isn't upstairs" with scenarios {
+  expect_output(
+    "--plain --survey --seed 1 toll stop hail stop stop",
+    `
+
+        House 1: toll stop hail stop stop
+          Lumps: 253 aboard (52 dented, 0 streaked), 63 by the road.
+          The door is out in front, in midair.
+          Places that differ: 344 from the neat house.
+
+                          ;;;;;
+                        ^^^^^
+                      ;;^^^^^;
+                   ;;;^#^^^^
+                ;#######^^^
+               ;#++####+##
+               ##++####++
+            ;####%###+#^^
+           ;##;%oo%%%###
+           #;;ooooooo%%#+#^^#^^;^D^;D^DD^^^;D*;D
+        ;;;ooooooo%%###  ^###^+^^#;D;DD;D^D;;DDDD
+        #;%%%%%%%%%%###  #++###D#^         ==;;;;#
+              #########  ###D#DDDD          DD=;=;;
+              #       #   #DD                  =;=;D
+              #  -.-  #                         ;D
+              #       #
+              #       #
+              #########
+              #########
+        House 1
+
+        The end. To see it again: --seed 1 toll stop hail stop stop
+
+      `,
+  )
+}
+
+test "a door far out in front isn't on top of the house" with scenarios {
+  expect_output(
+    "--plain --survey --seed 1 bridge stop bridge stop stop",
+    `
+
+        House 1: bridge stop bridge stop stop
+          Lumps: 290 aboard (57 dented, 0 streaked), 26 by the road.
+          The door is out in front, in midair.
+          Places that differ: 287 from the neat house.
+
+                ^^H^H^^
+               ^^^HH^^#
+             ^^^^HHH
+            ^^^^^^^
+           ^^^^^;##
+         ^^^^^^^;;;
+         ^^^^^^^^++^;
+          ^^^^^^^^^#
+        #^;^^^^^^#^
+         ;^^;;^^^;^^
+          #;++##;##        #^;#D^#D^;#D=+#;#D*DDD
+        ##;;;;;;;;;       =;^;D+;#;DDD;D;DDD;;;;;;D
+         ##########       ^D;;D;#;^         =======
+         %%%%%%##########;^#;D#;DDD          ;#=====
+         %oooo%#       #   D##                  ===D
+         %oooo%#  -.-  #                        D=DD
+         %oooo%#       #
+         %oooo%#       #
+         %%%%%%#########
+         %%%%%%#########
+        House 1
+
+        The end. To see it again: --seed 1 bridge stop bridge stop stop
+
+      `,
+  )
+}
+
+test "a door with no wall below it is in midair, even within the porch's reach" with scenarios {
+  expect_output(
+    "--plain --survey --seed 2276 auto",
+    `
+
+        House 1: hay goose stop thumb bridge
+          Lumps: 282 aboard (55 dented, 55 streaked), 34 by the road.
+          The door is out in front, in midair.
+          Places that differ: 299 from the neat house.
+
+          H^H^^
+         ^^^^H
+        ^^^^
+        ^^^^
+        ^^^^
+        "^^^^^
+         "^^^^;H
+          "^^;^^^^^
+          ""^^^^^^^^^HHH
+           "^""^;^^^^^^^^^^^
+          """"""""^;""""""       ;;D
+          ^#;  ""   """"""""   ;;DDDDD"D##"""""
+          ;          """"""""DDDD*DDD;D;#=#=#==""""
+          #;;;;    ;;#####"""DDDDD#D         =======
+          %%%%%;;;;###### ^^DDDDD               =====
+          %oooo%#       #  ##"D"                 ====
+          %oooo%#  -.-  #                         =
+          %oooo%#       #
+          %oooo%#       #
+          %%%%%%#########
+          %%%%%%#########
+        House 1
+
+        The end. To see it again: --seed 2276 hay goose stop thumb bridge
+
+      `,
+  )
+}
+
+test "a door that hangs over the cab is in midair, though there's clay just beneath it"
+    with scenarios {
+  expect_output(
+    "--plain --survey --seed 1 hay stop bridge roundabout thumb stop bridge",
+    `
+
+        House 1: hay stop bridge roundabout thumb stop bridge
+          Lumps: 280 aboard (78 dented, 57 streaked), 36 by the road.
+          The door is out in front, in midair.
+          Places that differ: 359 from the neat house.
+
+              ^H
+          ^^"^^%D
+         ^^;";^%
+         ^^";%
+        ^^^;;
+        ^^^;""%
+        ^^^^;%%%D
+         ^^"%%oD%D#
+          #"";;oDD##D"
+          ^"";o;;;%%D"D#"";
+           ^H^;"""";""""""""#
+           #;;;"""";;;;;;;; ;;D;;;;DDDD;DD;DD*;;""""D
+           ^^^^"""##%%%%o%oDDD%%o"D";         =======#
+           ^^^"""#########  #%##"#DD;          =D=====
+           ^^^"""#       #   +#+#                D===="
+           ^^""+##  -.-  #                        #="
+           ^""####       #
+           ^""####       #
+           ^"#############
+           ""+%%%#########
+        House 1
+
+        The end. To see it again: --seed 1 hay stop bridge roundabout thumb stop bridge
+
+      `,
+  )
+}
+
+test "a door above the eaves, or in the thumb's pit, is on top of the house" with scenarios {
+  expect_output(
+    "--plain --survey --seed 1 pothole pothole bridge toll versus roundabout thumb",
+    `
+
+        House 1: pothole pothole bridge toll
+          Lumps: 298 aboard (63 dented, 0 streaked), 18 by the road.
+          The door is on top of the house.
+          Places that differ: 345 from the neat house.
+
+        House 2: roundabout thumb
+          Lumps: 307 aboard (18 dented, 0 streaked), 9 by the road.
+          The door is on top of the house.
+          Places that differ: 283 from the neat house, 348 from house 1.
+
+              D
+              ^
+              D
+              *                             ^         H
+             DDDD^H^                       ^^         ^^
+              DD^^^H%                     ^=^         ^^^
+             DD^^^^^H^                    ^#^         H=H
+             D^^^;;;^^                   ^#^^         ^H=^
+             D^;;^^%;;H                  ###^         H==^
+           DDD^^^^^%%%^                  ###^         ^D==
+           DD^;^^^^#o%;                  #^^           #D=
+          DDD ^^^^#%oo%^                ^#^^          ^DD##
+          DDD;^^###%ooo;        ==      #^^^^         ^^*DD
+           DD ^^^##%ooo        =^^      +^^^^         =%^^^^
+           DD ^^^+#%ooo%      ^==^^     #^^^^;       ;#=%##^^^
+            ^;^^^###ooo%      ##=#^      ###^;       DD##%%###
+             ;^^^+##o%%%     ======^     #^^^#;;   DDDDD%o%##
+             ^^^#;;%%;%%H^H^H^;#;;=;   #^^##+DDDDDDD;%%%o%^===
+        ^^^^#;;;;;;;;;;;;;;;;;;;;;;;;  ^^^####DDDDD%D%oooo%^===
+                  ##############=;     ^^^############%ooo%^====
+                  #       ######=;     ^^^####       #ooo%#%  =
+                  #  -.-  ####+#=;     ^^###D#  -.-  #%ooo##  =
+                  #       #++#+#=;     ^^##+##       #%o%%+#  =
+                  #       ######=      ^^#++##       #%%##++^===
+                  #########+##+#=      ^##+###########%%#+## = =
+                  ;;;;;;;;;;;;;;;      ^###################^^===
+        House 1                        House 2
+
+        The end. To see it again: --seed 1 pothole pothole bridge toll versus roundabout thumb
+
+      `,
+  )
+}
+
+test "two stops leave the door in midair, and two tolls leave it upstairs" with scenarios {
+  expect_output(
+    "--plain --survey --seed 1 stop stop versus toll toll",
+    `
+
+        House 1: stop stop
+          Lumps: 306 aboard (6 dented, 0 streaked), 10 by the road.
+          The door is out in front, in midair.
+          Places that differ: 197 from the neat house.
+
+        House 2: toll toll
+          Lumps: 310 aboard (18 dented, 0 streaked), 6 by the road.
+          The door is upstairs.
+          Places that differ: 360 from the neat house, 377 from house 1.
+
+                                                                ^^
+                                                                ^^   HH
+                                                               ^^^   HH
+                                                            ^^^^^^^^ HH
+                                                            ^^^^^^^^^^H
+                                                          ^^^^^^^^^^^^^^
+                       ^^                                ^^^^^^^^#^^^^^^
+                     ^^^^^^                             ^^^^^^^^##^^^^^^^^
+                    ^^^^^^^^                           ^^^^^#^^^+#^#####^^=
+                ^^^^^^^^^^^^H                          ^^#######+####++###^
+              ^^^^^^^^^^^^^^^                          ##++####+#%###++###=
+            ^^^^^^^^^^^^^^^^                          ^##++####+%%########==
+         ^^^^^^^^^^^^^^^^^^                          ^^#####%###%%#DDD#=##==
+          ################                            ###;%oo%%%%DDDDDD#=;===
+          ###++####++####+D#D+######^#^#^^^=^^#^      #;;ooooooo DDDDD##=;;==
+        ###++####++####++#DDDDDDD#;;;;##;#===^===     #;;oooooooDDD*DDD#==;===
+        #################DDDDD*DD;         =======   ;#;%%%%%%%%DDDDDDD##==
+        %%%%%%#########  DDDDDDDD           ======#         ;########
+        %oooo%#       #   DDD                  ====         ;       #
+        %oooo%#  -.-  #                         =           ;  -.-  #
+        %oooo%#       #                                     ;       #
+        %oooo%#       #                                     ;       #
+        %%%%%%#########                                     ;########
+        %%%%%%#########                                     ;########
+        House 1                                      House 2
+
+        The end. To see it again: --seed 1 stop stop versus toll toll
+
+      `,
+  )
+}
