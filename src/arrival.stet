@@ -35,6 +35,16 @@ pub fn doorstep(clay: Clay) -> Spot {
 const longest_step = 2
 
 pub fn whereabouts(clay: Clay) -> Str {
+  // A door is only halfway up a wall that stands on the ground.
+  claim if result == "halfway up the wall" {
+    clay.at(Spot { x: doorstep(clay).x, y: 0 }) is not none
+  }
+
+  // One that's out over the cab is never upstairs, or on top of the house.
+  claim if plan.cab_back <= doorstep(clay).x < plan.cab_front {
+    result != "upstairs" and result != "on top of the house"
+  }
+
   step = doorstep(clay)
   column = clay.spots().filter(spot => spot.x == step.x and not is_door(clay, spot))
   is_covered = column.any(spot => spot.y > step.y)

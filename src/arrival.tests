@@ -58,8 +58,31 @@ fn expect_door_is(clay: Clay, place: Str) {
     else => false
   }
 
-  // Off the ground, it's in midair exactly when there's no house beneath it.
-  expect place.contains("midair") == (step.y > 2 and column.all(spot => spot.y > step.y))
+  // Off the ground, it's in midair if there's no house beneath it. If what's there stops short of
+  // the bottom row, that only holds up a door that's above the ground floor and not past the porch.
+  is_over_nothing = column.all(spot => spot.y > step.y)
+  overhangs = clay.spots().all(spot => spot.x != step.x or spot.y > 0)
+  is_past_porch = Clay.new().spots().all(spot => spot.x < step.x)
+  expect place.contains("midair")
+    == (step.y > 2 and (is_over_nothing or (overhangs and (is_past_porch or step.y < 7))))
+}
+
+test "the caption is right of a door on a ledge, on each side of every limit" {
+  set_time_limit(120s)
+  step = Spot { x: each(10, 41, 42, 58), y: each(2, 3, 6, 7) }
+  var clay = Clay.new()
+  for spot in knead.column(clay, step.x) { clay.shed(spot) }
+
+  // The door becomes a post, and what's left over is scattered along the top of the stage.
+  for at, spot in knead.pick(clay, spot => is_door(clay, spot)) {
+    clay.swap(spot, if at < 5 { step.moved(0, at) } else { Spot { x: 2 * at, y: plan.height - 1 } })
+  }
+
+  // The ledge is a lump of the roof, and another may lie on the ground below it.
+  clay.swap(Spot { x: 26, y: 17 }, step.moved(0, -1))
+  if each(false, true) { clay.swap(Spot { x: 27, y: 17 }, Spot { x: step.x, y: 0 }) }
+  expect doorstep(clay) == step
+  expect_door_is(clay, whereabouts(clay))
 }
 
 test "the doorstep and its caption are right at each stage of a long trip" (seed: Int) {
@@ -93,6 +116,11 @@ fn expect_owner_at_door(clay: Clay) {
 
 test "the owner steps out from the door, wherever it is" {
   expect_owner_at_door(after([each(Hazard.all), each(Hazard.pothole, Hazard.stop, Hazard.toll)]))
+}
+
+test "the arrival says that a door is in midair, though there's clay hanging beneath it" {
+  expect_owner_at_door(after([:bridge, :stop, :bridge, :stop, :stop]))
+  expect_owner_at_door(after([:hay, :goose, :stop, :thumb, :bridge]))
 }
 
 test "he finds the door after any trip, and the caption says where" (route: [Hazard?; 12]) {
