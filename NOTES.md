@@ -22,8 +22,8 @@
     its prompts, its frames and the last line.
 12. Apart from what then comes loose, hail takes no more than a tenth of any column, rounded up.
 13. Viewers keep their seeds. The seed never chooses hail, and picks among the other eight as if any
-    hail weren't there. A run that doesn't name hail prints exactly as it did before there was any,
-    except for that word in the prompt and the help.
+    hail weren't there. A run keeps its hazards, clay, pictures and pauses from one version to the
+    next. It keeps its captions too, unless one isn't true, since rule 8 outranks this one.
 
 ## Other rules
 - The shape depends only on the hazards and their order. The seed chooses hazards, and places the

@@ -49,11 +49,17 @@ pub fn whereabouts(clay: Clay) -> Str {
   column = clay.spots().filter(spot => spot.x == step.x and not is_door(clay, spot))
   is_covered = column.any(spot => spot.y > step.y)
   is_supported = column.any(spot => spot.y < step.y)
+  is_above_ground_floor = step.y >= 7
+
+  // Clay that stops short of the ground isn't a wall, and beyond the porch it isn't an upper floor.
+  overhangs = clay.at(Spot { x: step.x, y: 0 }) is none
+  is_past_porch = step.x >= house_back + house_width
+  is_in_midair = not is_supported or (overhangs and (is_past_porch or not is_above_ground_floor))
   if step.y <= longest_step {
     if step.x < plan.bed.x { "around the back" } else { "on the ground floor, of all places" }
-  } else if not is_supported {
+  } else if is_in_midair {
     if step.x < plan.bed.x { "out at the back, in midair" } else { "out in front, in midair" }
-  } else if step.y >= 7 {
+  } else if is_above_ground_floor {
     if is_covered { "upstairs" } else { "on top of the house" }
   } else {
     "halfway up the wall"
