@@ -472,3 +472,9 @@ test "a toll booth doesn't say that something is upstairs once it has come off" 
       """,
   )
 }
+
+test "a goose doesn't leave a hole in the open sky" {
+  expect_told("There is a piece missing from the roof.", "pothole hail goose goose")
+  expect_told("There is a piece missing from the roof.", "goose ".repeat(5))
+  expect_told("There is a goose-shaped hole in the ", "goose goose goose")
+}
