@@ -241,9 +241,15 @@ fn expect_goose(before: Clay, action: Scene) {
   (_, impact) = beat_with(action, "Pap.") else panic("no impact")
   body = covered(impact)
   hole = body.filter(spot => before.at(spot) is not none and action.clay.at(spot) is none)
-  (_, beat) = beat_with(action, ". The goose is fine") else panic("no news")
+  (shown, beat) = beat_with(action, ". The goose is fine") else panic("no news")
   expect nouns_where(before, spot => body.has(spot)).has(word_before(beat, ". The goose"))
-  expect beat.caption.contains("goose-shaped") == (hole.size * 3 >= body.size * 2)
+
+  // It takes clay around a hole to give it a shape.
+  rim = shown.spots()
+    .filter(spot => not body.has(spot) and spot.neighbors().any(next => body.has(next)))
+  is_likeness = hole.size * 3 >= body.size * 2 and rim.size >= 15
+  expect beat.caption.contains("goose-shaped") == is_likeness
+  expect beat.caption.contains("a piece missing") == not is_likeness
   for lump in lumps_where(before, spot => body.has(spot)) {
     expect lump.part.is_door() or action.clay.roadside.any(fallen => fallen.id == lump.id)
   }
@@ -477,4 +483,10 @@ test "a goose doesn't leave a hole in the open sky" {
   expect_told("There is a piece missing from the roof.", "pothole hail goose goose")
   expect_told("There is a piece missing from the roof.", "goose ".repeat(5))
   expect_told("There is a goose-shaped hole in the ", "goose goose goose")
+}
+
+test "a goose-shaped hole needs 14 lumps gone, and clay in 15 places around it" {
+  expect_told("goose-shaped", "bridge roundabout hail hail goose")  // It has just those.
+  expect_told("a piece missing", "goose goose hail roundabout goose")  // 13 lumps have gone.
+  expect_told("a piece missing", "goose hail thumb goose")  // One of 15 around it falls off.
 }
