@@ -64,8 +64,7 @@
 - Clay that falls where some already lies piles up around it, and hides none of it.
 - A streak is a stain, and not new clay. It barely shows on the door. If a hay cart would leave
   fewer than 6 columns of yellow on a worn house, it brushes the bedroom too.
-- A goose's hole is only called goose-shaped if it has at least 14 of the goose's 21 lumps. If a
-  bent house doesn't give a hazard its usual result, the caption says so.
+- If a bent house doesn't give a hazard its usual result, the caption says so.
 - Hail dents the highest lump that's left in each column before any loose piece falls or is strung
   back on. The house is only called shorter all over if, after that, every column is lower than it
   was. Otherwise it's shorter in places, or no shorter.

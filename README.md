@@ -47,6 +47,16 @@ seed picks as if it weren't there: `hail auto` is hail, and then the first four 
 `--pauses 50` halves the pauses, and `--pauses 0` leaves them out, as a pipe does by default.
 `--plain`, or setting `NO_COLOR`, draws in ASCII.
 
+## What the captions say of a bent house
+Upstairs is anywhere above the bedroom's ceiling.
+- **The door** is "in midair" if its doorstep is too high to step from, which is more than two rows
+  up, and has no clay below it but door. Such a high doorstep is also in midair if its column has no
+  clay in the house's bottom row, and it's either further forward than the neat house's porch
+  reaches, or would otherwise be "halfway up the wall". The arrival and the survey say the same.
+- **A goose-shaped hole** needs at least 14 of the goose's 21 lumps gone, and clay in at least 15 of
+  the 23 places that touch the goose by a side, in the frame that reports it. Otherwise "There is a
+  piece missing".
+
 ## Comparing routes
 `versus` ends one route and starts another, and may follow `auto` or `home`. Each route starts with
 a neat house and the same seed, and its trip plays just as it would alone. The last line comes once,

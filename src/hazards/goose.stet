@@ -35,6 +35,12 @@ fn outline(corner: Spot) -> List<Spot> {
   spots
 }
 
+// The spots that touch the goose by a side.
+fn rim(corner: Spot) -> Set<Spot> {
+  body = outline(corner)
+  Set.of(body.flat_map(spot => spot.neighbors().filter(next => not body.has(next))))
+}
+
 fn is_in_the_way(clay: Clay, spot: Spot) -> Bool {
   spot.is_soft() and clay.at(spot) is not none and not is_door(clay, spot)
 }
@@ -55,6 +61,9 @@ fn target(clay: Clay) -> Spot {
 
 // A hole of fewer lumps than this, out of the goose's 21, wouldn't be taken for a goose.
 const smallest_likeness = 14
+
+// Nor would one with clay in fewer spots than this, out of the 23 of its rim.
+const smallest_rim = 15
 
 pub fn play(edit scene: Scene) {
   corner = target(scene.clay)
@@ -87,9 +96,10 @@ pub fn play(edit scene: Scene) {
 
   hole =
     outline(corner).filter(spot => scene.start.at(spot) is not none and scene.clay.at(spot) is none)
+  around = rim(corner).count(spot => scene.clay.at(spot) is not none)
   news = if struck.is_empty() {
     "It has missed."
-  } else if hole.size < smallest_likeness {
+  } else if hole.size < smallest_likeness or around < smallest_rim {
     "There is a piece missing from the {victim}."
   } else {
     "There is a goose-shaped hole in the {victim}."
