@@ -398,7 +398,10 @@ fn expect_told(words: Str, names: Str) {
 test "a caption owns up when a bent house doesn't do as the neat one does" {
   set_time_limit(120s)
   expect_told("a piece missing", "pothole pothole pothole goose")
-  expect_told("only the mirrors", "toll toll toll")
+  expect_told(
+    "only the mirrors",
+    "hail goose goose hay hay hail goose toll hail hail goose pothole hail hail toll",
+  )
   expect_told("scrapes through", "stop toll toll toll")
   expect_told("Some of the", "bridge roundabout toll goose thumb pothole pothole toll")
   expect_told("much as it went up", "stop stop pothole pothole pothole pothole")
@@ -489,4 +492,17 @@ test "a goose-shaped hole needs 14 lumps gone, and clay in 15 places around it" 
   expect_told("goose-shaped", "bridge roundabout hail hail goose")  // It has just those.
   expect_told("a piece missing", "goose goose hail roundabout goose")  // 13 lumps have gone.
   expect_told("a piece missing", "goose hail thumb goose")  // One of 15 around it falls off.
+}
+
+test "it wasn't only the mirrors, if clay came off too" {
+  expect_told("It was mostly the mirrors. The attendant keeps the change.", "toll toll toll")
+}
+
+test "it's no news that the roof is upstairs, when most of it was already" {
+  expect_told(
+    "More of the roof is now upstairs. The attendant keeps the change.",
+    "roundabout toll",
+  )
+  expect_told("The parlor is now upstairs.", "toll")
+  expect_told("The door is now upstairs.", "toll toll")
 }
