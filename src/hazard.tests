@@ -159,10 +159,12 @@ fn expect_bridge(before: Clay, action: Scene) {
 
 fn expect_toll(before: Clay, action: Scene) {
   moved = journeys(before, action.clay)
-  if beat_with(action, "only the mirrors") is not none {
-    expect moved.is_empty()
-    return
-  }
+  is_lighter = action.clay.spots().size < before.spots().size
+  expect (beat_with(action, "It was only the mirrors.") is not none)
+    == (moved.is_empty() and not is_lighter)
+  expect (beat_with(action, "It was mostly the mirrors.") is not none)
+    == (moved.is_empty() and is_lighter)
+  if moved.is_empty() { return }
 
   (clay, beat) = beat_with(action, " is now upstairs") else {
     // The house only scrapes through if there was next to nothing on its ground floor, or if the
@@ -179,8 +181,12 @@ fn expect_toll(before: Clay, action: Scene) {
   noun = word_before(beat, " is now")
   expect moved.any(each => each.noun == noun and each.from.y < 7 <= each.to.y)
 
+  were_up = nouns_where(before, spot => spot.y >= 7).count(each => each == noun)
+  were_down = nouns_where(before, spot => spot.y < 7).count(each => each == noun)
+  expect beat.caption.starts_with("More of the {noun} is") == (were_up >= were_down)
+
   // There's always wall downstairs, around the bed.
-  if noun != "wall" and not beat.caption.starts_with("Some of") {
+  if noun != "wall" and were_up < were_down and not beat.caption.starts_with("Some of") {
     upstairs = nouns_where(clay, spot => spot.y >= 7).count(each => each == noun)
     expect upstairs >= nouns_where(clay, spot => spot.y < 7).count(each => each == noun)
   }
@@ -505,4 +511,15 @@ test "it's no news that the roof is upstairs, when most of it was already" {
   )
   expect_told("The parlor is now upstairs.", "toll")
   expect_told("The door is now upstairs.", "toll toll")
+}
+
+test "one lump makes it mostly the mirrors, and exactly half upstairs makes it more" {
+  set_time_limit(120s)
+  expect_told(
+    "mostly the mirrors",
+    "stop stop stop hail goose toll hail hail toll " + "hail ".repeat(6) + "toll",
+  )
+  expect_told("More of the parlor", "roundabout pothole stop toll toll")
+  expect_told("The roof is now", "hail roundabout pothole toll")  // Just under half was up.
+  expect_told("The wall is now", "pothole toll toll")             // The bedroom's walls count.
 }
