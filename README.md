@@ -56,6 +56,9 @@ Upstairs is anywhere above the bedroom's ceiling.
 - **A goose-shaped hole** needs at least 14 of the goose's 21 lumps gone, and clay in at least 15 of
   the 23 places that touch the goose by a side, in the frame that reports it. Otherwise "There is a
   piece missing".
+- **A toll booth** that moves nothing that's still aboard says "It was only the mirrors.", or "It was
+  mostly the mirrors." if a lump has come off. If at least half of a part's lumps aboard were
+  upstairs before the booth, it's "More of the" part that is now upstairs.
 
 ## Comparing routes
 `versus` ends one route and starts another, and may follow `auto` or `home`. Each route starts with

@@ -51,16 +51,28 @@ fn send_upstairs(edit scene: Scene, lumps: [Spot], middle: Int) {
   })
 }
 
+// Half is enough.
+fn is_mostly_up(lumps: [Spot]) -> Bool {
+  lumps.count(spot => spot.y >= booth_height) * 2 >= lumps.size
+}
+
 fn news_of(scene: Scene, victim: Str) -> Text {
   moves = scene.moves()
-  if moves.is_empty() { return "It was only the mirrors." }
+  if moves.is_empty() {
+    has_shed = scene.clay.roadside.size > scene.start.roadside.size
+    return if has_shed { "It was mostly the mirrors." } else { "It was only the mirrors." }
+  }
+
   if not moves.any(move => move.noun == victim and move.from.y < booth_height <= move.to.y) {
     return "The house scrapes through."
   }
 
+  // Unlike `pick`, this counts the bedroom's walls.
+  before = scene.start.spots().filter(spot => scene.start.at(spot)?.part.noun == victim)
+  if is_mostly_up(before) { return "More of the {victim} is now upstairs." }
+
   lumps = pick(scene.clay, spot => scene.clay.at(spot)?.part.noun == victim)
-  is_mostly_up = lumps.count(spot => spot.y >= booth_height) * 2 >= lumps.size
-  "{if is_mostly_up { "The" } else { "Some of the" }} {victim} is now upstairs."
+  "{if is_mostly_up(lumps) { "The" } else { "Some of the" }} {victim} is now upstairs."
 }
 
 pub fn play(edit scene: Scene) {
