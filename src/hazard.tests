@@ -523,3 +523,7 @@ test "one lump makes it mostly the mirrors, and exactly half upstairs makes it m
   expect_told("The roof is now", "hail roundabout pothole toll")  // Just under half was up.
   expect_told("The wall is now", "pothole toll toll")             // The bedroom's walls count.
 }
+
+test "one lump isn't a quiff" {
+  expect_told("There isn't enough left for a quiff.", "hail hail hail hail bridge hail bridge")
+}
