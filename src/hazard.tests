@@ -144,13 +144,16 @@ fn expect_bridge(before: Clay, action: Scene) {
   // All that's left in the bridge's way is the string that the rest hangs on by.
   expect smeared.spots().all(spot => spot.y <= underside or spot.x < 18)
 
-  (clay, beat) = beat_with(action, " is now a quiff") else {
-    expect smeared.spots().all(spot => spot.y < underside) and tops.size < 20
+  (clay, beat) = beat_with(action, " a quiff.") else panic("no news")
+  scraped = Set.of(lumps_where(before, spot => spot.y >= underside).map(lump => lump.id))
+  quiff = clay.spots().filter(spot => clay.at(spot) is some(lump) and scraped.has(lump.id))
+  expect beat.caption.contains(" is now a quiff.") == (quiff.size >= 10)
+  if quiff.size < 10 {
+    expect beat.caption.starts_with("There isn't enough left for a quiff.") and tops.size < 20
     return
   }
 
-  scraped = Set.of(lumps_where(before, spot => spot.y >= underside).map(lump => lump.id))
-  quiff = clay.spots().filter(spot => clay.at(spot) is some(lump) and scraped.has(lump.id))
+  expect smeared.spots().any(spot => spot.y >= underside)
   expect nouns_where(clay, spot => quiff.has(spot)).has(word_before(beat, " is now"))
   if quiff.size >= 40 {
     expect quiff.any(spot => spot.x < 20 and spot.y >= underside + 4)
@@ -385,6 +388,18 @@ test "the first hay cart leaves a streak, however late it comes" (seed: Int) {
   }
 }
 
+// A random route seldom has the right hazard just as the house is running out of clay for it.
+test "a caption with a limit is true at each stage of wearing a house down" (seed: Int) {
+  set_time_limit(120s)
+  var rng = random.new(seed), clay = Clay.new()
+  for _ in 0..12 {
+    clay = Hazard.hail.work(Hazard.all[rng.below(Hazard.all.size)].work(clay))
+    expect_bridge(clay, Hazard.bridge.scene(clay))
+    expect_toll(clay, Hazard.toll.scene(clay))
+    expect_goose(clay, Hazard.goose.scene(clay))
+  }
+}
+
 test "the story is true when a hazard comes again and again" {
   set_time_limit(120s)
   expect_true_story(List.filled(20, each(Hazard.all)))
@@ -526,4 +541,15 @@ test "one lump makes it mostly the mirrors, and exactly half upstairs makes it m
 
 test "one lump isn't a quiff" {
   expect_told("There isn't enough left for a quiff.", "hail hail hail hail bridge hail bridge")
+}
+
+test "a quiff needs 10 of the scraped lumps, wherever they are aboard" {
+  expect_told("isn't enough left", "bridge hail hail hail hail hail bridge")  // It has 9.
+  expect_told("The roof is now a quiff.", "hay hail hail hail bridge hail goose bridge")
+
+  // Two of these 10 are lower than the bridge, and hold the rest on.
+  expect_told(
+    "The parlor is now a quiff.",
+    "hay hail hail goose hail thumb roundabout roundabout bridge",
+  )
 }
