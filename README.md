@@ -59,6 +59,8 @@ Upstairs is anywhere above the bedroom's ceiling.
 - **A toll booth** that moves nothing that's still aboard says "It was only the mirrors.", or "It was
   mostly the mirrors." if a lump has come off. If at least half of a part's lumps aboard were
   upstairs before the booth, it's "More of the" part that is now upstairs.
+- **A quiff** needs at least 10 of the lumps that the bridge scraped to be still aboard, in the frame
+  that reports it. Otherwise "There isn't enough left for a quiff.", unless there was nothing to hit.
 
 ## Comparing routes
 `versus` ends one route and starts another, and may follow `auto` or `home`. Each route starts with

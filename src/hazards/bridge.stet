@@ -36,6 +36,9 @@ fn clearance_for(clay: Clay) -> Int {
   plan.cab_height
 }
 
+// Fewer lumps than this wouldn't be taken for a quiff.
+const smallest_quiff = 10
+
 pub fn play(edit scene: Scene) {
   clearance = clearance_for(scene.clay)
   top = pick(scene.clay, spot => spot.y >= clearance)
@@ -81,14 +84,18 @@ pub fn play(edit scene: Scene) {
     (21, clearance + 9, 1.2),
   ]
   smeared = pick(scene.clay, spot => spot.y >= clearance)
-  news = if smeared.is_empty() {
-    "There isn't enough left for a quiff."
-  } else {
-    "The {noun_for(scene.clay, smeared)} is now a quiff."
-  }
-
+  victim = noun_for(scene.clay, smeared)
   scene.pour(smeared, spot => stroke(quiff, spot))
   scene.show(under(-3, clearance, Beat { caption: "Boing.", pause: 1300ms, sway: 1.5, drive: 8 }))
+
+  scraped = Set.of(top.map(spot => scene.start.at(spot)?.id))
+  left = scene.clay.spots().count(spot => scraped.has(scene.clay.at(spot)?.id))
+  news = if left < smallest_quiff {
+    "There isn't enough left for a quiff."
+  } else {
+    "The {victim} is now a quiff."
+  }
+
   scene.show(under(-11, clearance, Beat {
     caption: "{news}\nInside, the owner dreams that he is at the barber's.",
     pause: 3200ms,
