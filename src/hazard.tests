@@ -553,3 +553,10 @@ test "a quiff needs 10 of the scraped lumps, wherever they are aboard" {
     "hay hail hail goose hail thumb roundabout roundabout bridge",
   )
 }
+
+test "not everything has gone around, when 4 places have changed" {
+  expect_told(
+    "Not much has gone around but the truck.\nInside, the owner dreams of being stirred into tea.",
+    "hail hay hail hail hail stop hail hail hail hay stop hail hail roundabout",
+  )
+}
