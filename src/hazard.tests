@@ -1,6 +1,7 @@
 import random
 import ./clay { Lump }
 import ./helpers { after }
+import ./house
 import ./knead
 import ./plan { Part, Spot }
 import ./scene { Beat }
@@ -237,8 +238,15 @@ fn expect_pothole(before: Clay, action: Scene) {
 }
 
 fn expect_roundabout(before: Clay, action: Scene) {
-  is_stirred = beat_with(action, "Everything has gone around") is not none
-  expect is_stirred == not journeys(before, action.clay).is_empty()
+  (clay, beat) = beat_with(action, " has gone around") else panic("no news")
+  is_stirred = not journeys(before, clay).is_empty()
+  changes = house.differences(before, clay)
+  expect match beat.caption.cut('\n').0 {
+    "Everything has gone around but the bed." => is_stirred and changes >= 20
+    "Not much has gone around but the truck." => is_stirred and changes < 20
+    "Only the truck has gone around." => not is_stirred
+    else => false
+  }
 }
 
 fn expect_goose(before: Clay, action: Scene) {
@@ -396,6 +404,7 @@ test "a caption with a limit is true at each stage of wearing a house down" (see
     clay = Hazard.hail.work(Hazard.all[rng.below(Hazard.all.size)].work(clay))
     expect_bridge(clay, Hazard.bridge.scene(clay))
     expect_toll(clay, Hazard.toll.scene(clay))
+    expect_roundabout(clay, Hazard.roundabout.scene(clay))
     expect_goose(clay, Hazard.goose.scene(clay))
   }
 }
@@ -558,5 +567,18 @@ test "not everything has gone around, when 4 places have changed" {
   expect_told(
     "Not much has gone around but the truck.\nInside, the owner dreams of being stirred into tea.",
     "hail hay hail hail hail stop hail hail hail hay stop hail hail roundabout",
+  )
+}
+
+// Each of these moves 23 lumps. That changes 19 places in the first, and 20 in the second.
+test "everything has only gone around if 20 places look different" {
+  set_time_limit(120s)
+  expect_told("Not much has", "hail hail hail goose hay hail hail hay bridge hail stop roundabout")
+  expect_told(
+    "Everything has",
+    """
+      hail stop toll hay roundabout roundabout roundabout hail toll thumb hail hail stop thumb
+      roundabout
+      """,
   )
 }
