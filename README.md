@@ -61,6 +61,9 @@ Upstairs is anywhere above the bedroom's ceiling.
   upstairs before the booth, it's "More of the" part that is now upstairs.
 - **A quiff** needs at least 10 of the lumps that the bridge scraped to be still aboard, in the frame
   that reports it. Otherwise "There isn't enough left for a quiff.", unless there was nothing to hit.
+- **A roundabout** that moves any clay only says "Everything has gone around but the bed." if the
+  houses before and after it differ in at least 20 places, as the survey counts them. Otherwise "Not
+  much has gone around but the truck."
 
 ## Comparing routes
 `versus` ends one route and starts another, and may follow `auto` or `home`. Each route starts with

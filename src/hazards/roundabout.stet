@@ -1,4 +1,5 @@
 // A roundabout stirs the house around the bed, and wrings out whatever is above it.
+import ../house
 import ../knead { pick }
 import ../paints { Prop }
 import ../plan { Spot }
@@ -45,6 +46,9 @@ fn wring(edit scene: Scene, reach: F64) {
   })
 }
 
+// A house that has changed in fewer places than this doesn't look stirred.
+const smallest_stir = 20
+
 pub fn play(edit scene: Scene) {
   scene.show(Beat {
     caption: "A roundabout.\nThe driver wants the second exit.",
@@ -77,6 +81,8 @@ pub fn play(edit scene: Scene) {
   scene.show(Beat { pause: 1700ms, behind: signpost(3), sway: -2.0, drive: 9 })
   news = if scene.moves().is_empty() {
     "Only the truck has gone around."
+  } else if house.differences(scene.start, scene.clay) < smallest_stir {
+    "Not much has gone around but the truck."
   } else {
     "Everything has gone around but the bed."
   }
