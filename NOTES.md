@@ -1,10 +1,10 @@
 # Notes
 
 ## Open questions
-- **What does a hailstone do when the top of its column is door or bedroom?** Neither may come off
-  (rules 4 and 6), so they count as lumps of the column, stay, and may be dented. The stone takes
-  the rest of the top tenth, even from under a piece of door, and nothing lower in their place. The
-  alternatives are that the door shelters what's under it, or that the stone digs for its full tenth.
+- **For the toll booth's "More of the", are a part's "lumps aboard" those before the booth, or after
+  it?** They're taken to be those before it, including any that it then knocks off, and for the
+  wall, the bedroom's. Counting only those that stay on would change a few reports that are close to
+  half, such as `hail roundabout pothole toll`, from "The roof" to "More of the roof".
 
 ## Rules that must always hold
 1. No clay is created or lost. Every lump that set off is on the house or stuck to the roadside.
@@ -65,6 +65,11 @@
 - A streak is a stain, and not new clay. It barely shows on the door. If a hay cart would leave
   fewer than 6 columns of yellow on a worn house, it brushes the bedroom too.
 - If a bent house doesn't give a hazard its usual result, the caption says so.
+- Three captions stay, though a viewer may doubt them: "The door is now upstairs." when its thickest
+  patch isn't, "on top of the house" in the thumb's pit, and the thumb's look at a porch that has
+  come off.
+- Door and bedroom count as lumps of their column in a hailstorm, and stay. A stone takes the rest
+  of the top tenth, even from under door, and nothing lower.
 - Hail dents the highest lump that's left in each column before any loose piece falls or is strung
   back on. The house is only called shorter all over if, after that, every column is lower than it
   was. Otherwise it's shorter in places, or no shorter.
