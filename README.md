@@ -56,11 +56,12 @@ Upstairs is anywhere above the bedroom's ceiling.
 - **A goose-shaped hole** needs at least 14 of the goose's 21 lumps gone, and clay in at least 15 of
   the 23 places that touch the goose by a side, in the frame that reports it. Otherwise "There is a
   piece missing".
-- **A toll booth** that moves nothing that's still aboard says "It was only the mirrors.", or "It was
-  mostly the mirrors." if a lump has come off. If at least half of a part's lumps aboard were
+- **A toll booth** that moves nothing that's still aboard says "It was only the mirrors.", or "It
+  was mostly the mirrors." if a lump has come off. If at least half of a part's lumps aboard were
   upstairs before the booth, it's "More of the" part that is now upstairs.
-- **A quiff** needs at least 10 of the lumps that the bridge scraped to be still aboard, in the frame
-  that reports it. Otherwise "There isn't enough left for a quiff.", unless there was nothing to hit.
+- **A quiff** needs at least 10 of the lumps that the bridge scraped to be still aboard, in the
+  frame that reports it. Otherwise "There isn't enough left for a quiff.", unless there was nothing
+  to hit.
 - **A roundabout** that moves any clay only says "Everything has gone around but the bed." if the
   houses before and after it differ in at least 20 places, as the survey counts them. Otherwise "Not
   much has gone around but the truck."
@@ -107,7 +108,10 @@ These are proved, for any hazards in any order, and for any hazard that's added 
 - **The sleeper is unharmed.** No clay is ever in the bed, and the walls around it never open. No
   clay gets into the cab either.
 - **No piece of the door comes off,** and the spot that's picked as the doorstep is part of it.
-- **The house stays in one piece** in each frame. That the neat house starts out that way is only
+- **A doorstep is never "halfway up the wall" without clay in the bottom row of its column,** and
+  one that's over the cab is never "upstairs" or "on top of the house". The rest of what's said of
+  the door is only tested.
+ in each frame. That the neat house starts out that way is only
   tested.
 - **The house that's drawn is that clay,** on the road and in its lot. In color, each lump that's
   in shot gets a pixel, and none is painted on the bed. The rest of what you see is only tested: the
@@ -134,7 +138,8 @@ The rest is only tested, much of it on generated trips:
   prop or a letter, for the whole sleeper, and for each fallen lump in the place where it stuck.
   Dents are darker and streaks are yellow, and main prints the frames in order.
 - **What each hazard does,** and that the caption which reports it is true, on the neat house and on
-  houses that up to 39 hazards have bent. Hail is compared with a slow model, lump for lump.
+  houses that up to 39 hazards have bent. Hail is compared with a slow model, lump for lump. Each of
+  the captions' limits is tried from both sides.
 - **Old seeds still work:** a few trips without hail are pinned to what they printed before it.
 - **Order matters:** any two hazards leave the neat house differently in the other order.
 - **The arrival.** The owner is drawn at the doorstep, which isn't a crumb if there's a larger piece
