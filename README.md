@@ -44,6 +44,9 @@ stay on. Any piece that this cuts loose then falls off or is strung back on, so 
 losing more. Hail counts toward the five of `auto` and the six of `mildest` and `wildest`, but the
 seed picks as if it weren't there: `hail auto` is hail, and then the first four hazards of `auto`.
 
+The seed chooses hazards, and places the thumbprints and the wobble. The house's shape depends only
+on the hazards and their order. With no `--seed`, each run gets a new one.
+
 `--pauses 50` halves the pauses, and `--pauses 0` leaves them out, as a pipe does by default.
 `--plain`, or setting `NO_COLOR`, draws in ASCII.
 
@@ -57,14 +60,21 @@ Upstairs is anywhere above the bedroom's ceiling.
   the 23 places that touch the goose by a side, in the frame that reports it. Otherwise "There is a
   piece missing".
 - **A toll booth** that moves nothing that's still aboard says "It was only the mirrors.", or "It
-  was mostly the mirrors." if a lump has come off. If at least half of a part's lumps aboard were
-  upstairs before the booth, it's "More of the" part that is now upstairs.
+  was mostly the mirrors." if a lump has come off.
+- **A part that a toll booth sends upstairs** is "More of the" part if at least half of it was
+  upstairs already. That counts the part's lumps that were aboard before the booth, with the
+  bedroom's walls. Otherwise it's "The" part if at least half of it is upstairs now, and "Some of
+  the" part if less is. That choice counts the lumps aboard after the booth, without the bedroom's
+  walls.
 - **A quiff** needs at least 10 of the lumps that the bridge scraped to be still aboard, in the
   frame that reports it. Otherwise "There isn't enough left for a quiff.", unless there was nothing
   to hit.
 - **A roundabout** that moves any clay only says "Everything has gone around but the bed." if the
   houses before and after it differ in at least 20 places, as the survey counts them. Otherwise "Not
   much has gone around but the truck."
+- **Hail** only leaves the house "shorter all over" if every column is lower than it was, once any
+  loose pieces have fallen or been strung back on. Otherwise it's "shorter in places", or "no
+  shorter".
 
 ## Comparing routes
 `versus` ends one route and starts another, and may follow `auto` or `home`. Each route starts with
@@ -77,9 +87,9 @@ including the seed's choices. `mildest` and `wildest` try every order of up to s
 can take a few seconds, and refuse more. A tie goes to the order that's first alphabetically.
 A `versus` that ends an empty route, or the command line, is refused.
 
-Typed lines take the same words. A line may end with `versus`, and you're then asked about the next
-truck. The run ends with a line whose last step is `auto`, `home` or one of the three reorderings.
-The end of the input means `home`, or `auto` if this truck has met no hazard.
+Typed lines take the same words. A line may begin with `versus`, or end with it, and you're then
+asked about the next truck. The run ends with a line whose last step is `auto`, `home` or one of the
+three reorderings. The end of the input means `home`, or `auto` if this truck has met no hazard.
 
 If there are several routes, a survey follows their trips. `--survey` leaves out the frames and the
 pauses, keeps any prompts, and prints the survey even for one route. Each house gets an entry:
