@@ -1,10 +1,10 @@
-// These tests run the real main on a simulated machine.
+// These tests run the real main on a simulated machine. Whole surveys are in golden.tests.
 import codec
 import sha256
 import server/scenarios { becomes_true, run_command, start_command }
 import ./hazard { Hazard }
 
-fn with_tool(scene: fn()) { scenarios.run(main, autostart: false, scene) }
+pub fn with_tool(scene: fn()) { scenarios.run(main, autostart: false, scene) }
 
 fn is_in_order(output: Str, phrases: [Str]) -> Bool {
   var rest = output
@@ -266,118 +266,6 @@ fn expect_output(arguments: Str, expected: Str) {
   })
 }
 
-test "the survey of one route" with scenarios {
-  expect_output(
-    "--plain --survey --seed 1 a low bridge, then a hay cart",
-    `
-
-        House 1: bridge hay
-          Lumps: 308 aboard (19 dented, 65 streaked), 8 by the road.
-          The door is on the ground floor, of all places.
-          Places that differ: 166 from the neat house.
-
-          ^^^HHH
-          ^^^HHH
-         ^^^^
-         ^^^^
-        ^^^^^^
-        ^^^^^^^^
-         ^^^^^^^^^
-          ^^^^^^^^^^^
-          """"^^^^^^^^^^H
-          """"""""^^^^^^^^
-          """""""""""""""";;;;
-           ###+""""""""""""""""
-           ###++####+"""""""""""""
-           ################""""""""
-           %%%%%%#########DDDD#=====
-           %oooo%#       #DDDD#=  =
-           %oooo%#  -.-  #DDDD#=  =
-           %oooo%#       #DD*D#=  =
-           %oooo%#       #DDDD#=====
-           %%%%%%#########DDDD#= = =
-           %%%%%%#########DDDD#=====
-        House 1
-
-        The end. To see it again: --seed 1 bridge hay
-
-      `,
-  )
-}
-
-test "the survey of three routes, in two rows" with scenarios {
-  expect_output(
-    "--plain --survey --seed 1 bridge toll versus toll bridge versus home",
-    `
-
-        House 1: bridge toll
-          Lumps: 306 aboard (30 dented, 0 streaked), 10 by the road.
-          The door is on the ground floor, of all places.
-          Places that differ: 258 from the neat house.
-
-        House 2: toll bridge
-          Lumps: 302 aboard (32 dented, 0 streaked), 14 by the road.
-          The door is on the ground floor, of all places.
-          Places that differ: 260 from the neat house, 117 from house 1.
-
-        House 3: home
-          Lumps: 316 aboard (0 dented, 0 streaked), 0 by the road.
-          The door is on the ground floor, of all places.
-          Places that differ: 0 from the neat house, 258 from house 1.
-
-              HH
-            ^HHH
-            ^H
-            ^                           ^^HHHH
-          ^^^                          ^^H^HH^=
-          ^^^^^^ ^                     ^^^^^^^
-         ^^^^^^^^^                    ^^^^^^^
-         ^^^^^^^^^^^^                ^^^^^^^^
-        ^^^^^^^^^^^^^                ^^^^^^^^^^
-        ^^^^^^^^^;^^^^^              ^^^^^^^^^^^^
-         ^^^^^;;;#;;;^^               #^##^^^^^^^^^
-          ^^;;++####+;;               #++######^^^^^^^=
-           ^##++####++#^^H     =       ##+#####+^#^^^^^^^=
-           ;#####%###+#^^^^^^ ===       #+##%####+#+##+#^#^
-           ###o%oo%%%##;;;;;;;;===       #;;;;;;;;;;;;;;;;;;;;;;
-           #;;ooooooo%%###++###===       #;;ooooooo%%###++###===
-           #;;oooo%oo%%###++###===       #;;ooooooo%%###++###====
-           #;;%%%%%%%%%########====     ;#;%%%%%%%%%%########====
-                 #########DDDD#=;              #########DDDD#=;
-                 #       #DDDD#=;              #       #DDDD#=;
-                 #  -.-  #DDDD#=;              #  -.-  #DDDD#=;
-                 #       #DD*D#=;              #       #DD*D#=;
-                 #       #DDDD#=               #       #DDDD#=
-                 #########DDDD#=               #########DDDD#=
-                 #########DDDD#=               #########DDDD#=
-        House 1                      House 2
-
-                  ^^    HH
-                ^^^^^^  HH
-               ^^^^^^^^ HH
-             ^^^^^^^^^^^^H
-           ^^^^^^^^^^^^^^^^
-         ^^^^^^^^^^^^^^^^^^^^
-        ^^^^^^^^^^^^^^^^^^^^^^
-         ####################
-         ###++####++####++###
-         ###++####++####++###===
-         ####################====
-         %%%%%%#########DDDD#=====
-         %oooo%#       #DDDD#=  =
-         %oooo%#  -.-  #DDDD#=  =
-         %oooo%#       #DD*D#=  =
-         %oooo%#       #DDDD#=====
-         %%%%%%#########DDDD#= = =
-         %%%%%%#########DDDD#=====
-        House 3
-
-        The end. To see it again: --seed 1 bridge toll versus toll bridge versus home
-
-      `,
-  )
-}
-
 test "backwards reverses the route just before it" with scenarios {
   with_tool(() => {
     expect named("goose versus hay toll toll versus backwards versus backwards")
@@ -397,201 +285,6 @@ test "a misplaced reordering is refused" with scenarios {
   })
 }
 
-test "backwards reverses the seed's choices" with scenarios {
-  expect_output(
-    "--plain --survey --seed 7 auto versus backwards",
-    `
-
-        House 1: roundabout toll thumb goose pothole
-          Lumps: 277 aboard (63 dented, 0 streaked), 39 by the road.
-          The door is on top of the house.
-          Places that differ: 328 from the neat house.
-
-        House 2: pothole goose thumb toll roundabout
-          Lumps: 272 aboard (70 dented, 0 streaked), 44 by the road.
-          The door is on top of the house.
-          Places that differ: 322 from the neat house, 311 from house 1.
-
-                                      DD
-                                    DDD
-                                     DD
-                                      DD
-            ^       DD^                DDDD
-           ^^D        ^^                 ^^         D
-         D^#^DD       ^^^                ^^^^       D
-         D^^^D*       ^#^              ^^^^^;       D
-         D^#^DD       ^^^           ^^^;;;;      DDDD
-          ^^DDDDDDD    =^^         ;;   ^;      DD
-         ^#^DD DDDD   ##=H         %   ;^     D*D
-         ^#^D  DD     ##==         ;%%% ;^     DH
-         #^^^         H+ H        ;;%o=^^      ;DH
-         #^^^;       ;+# ^        ;;##H^^^^# #===;D ===
-          ^#^;       ;H##   =      #;;;;^### ###==; ##==#
-          ;^#^      ;^^^^  === =     %;;^^^### +###=;;====
-          ##^+;     ;===%^^^^===    %;^^^^### #+#;;=+;;#==
-         ^^####     ####=%##^^^=  ;^^^^^### +##+;;;#^;;;
-        ^;;;#;    ;;% %oooo%^===  ;;^^##;## +###;+#;#===
-             ;;;;;#####%ooo%^;        ;;;;#####;;#%##;
-             ##       #ooo%#%;        #       #;;%%o##
-          ;#%%#  -.-  #%ooo##;        #  -.-  ##;%oo%o
-        ;^;#%##       #%o%%+#;        #       #+%%oooo
-        ^^%%o##       #%%##++#        #       #;%oooo
-        ;;%%%##########%%#+##=        #########;%oo%o
-         ;;;;;;;;;;;;;;;;;;;;;;       ;;;;;;;;;;;%%;%
-        House 1                   House 2
-
-        The end. To see it again: --seed 7 roundabout toll thumb goose pothole versus pothole goose thumb toll roundabout
-
-      `,
-  )
-}
-
-test "a typed run ends with a line whose last step is a reordering" with scenarios {
-  expected = `
-
-      House 1: goose pothole
-        Lumps: 290 aboard (45 dented, 0 streaked), 26 by the road.
-        The door is on top of the house.
-        Places that differ: 226 from the neat house.
-
-      House 2: pothole goose
-        Lumps: 290 aboard (52 dented, 0 streaked), 26 by the road.
-        The door is on top of the house.
-        Places that differ: 243 from the neat house, 69 from house 1.
-
-                   DDDD                           DDDD
-                   DDDD                           DDDD
-                   DDDD                           DDDD
-                   DD*D                           DD*D
-                   DDDD                           DDDD
-                   DDDD                           DDDD
-                   DDDD                           DDDD
-                  ^^    HH                       ^^    HH
-                ^^^^^^  HH                     ^^^^^^  HH
-               ^^^^^^^^ HH                    ^^^^^^^^ HH
-             ^^^^^^^^^^^^H                  ^^^^;;^^^^^^H
-           ^^^^^^^^^^^^^^^^               ^;;^^;  ;^^^^^^^
-         ^^^^^^^^^^^^^^^^^^^^           ^^;  ;;   ;;^^^^^^^^
-        ^^^^^^^^;;^^^^^^^^^^^^         ^^;          ;^^^^^^^^
-         #;;;;    ;;#########====       ##;;;;    ;;########====
-         %%%%%;;;;########  #=====      %%%%%%;;;;##########=====
-         %oooo%#       ######=  =      #%oooo%#       ######=# =
-        ;%oooo%#  -.-  ######=# =    ###%oooo%#  -.-  ####+#=##=
-      ;;;%oooo%#       ##+###=#==   ####%oooo%#       #++#+#=##=#
-       ##%oooo%#       ###+##=====  #+##%oooo%#       ######======
-       ;;%%%%%%###########+##=====  #+##%%%%%%#########+##+#=#=#==
-       ;;;;;;;;;;;;;;;;;;;;;;;;;;;   ;;;;;;;;;;;;;;;;;;;;;;;;;;;;;
-      House 1                       House 2
-
-      The end. To see it again: --seed 3 goose pothole versus pothole goose
-
-    `
-  with_tool(() => {
-    result = run_command(
-      "--plain --survey --seed 3",
-      input: "goose\nthumb versus moat\n\nversus\nbackwards\nhay\n",
-    )
-    expect result.exit_code == 0 and result.stderr.contains("moat")
-    expect result.stdout == (prompt() + "\n").repeat(5) + expected
-  })
-}
-
-test "mildest and wildest reorder the route before them" with scenarios {
-  expect_output(
-    "--plain --survey --seed 1 hay stop toll bridge versus mildest versus wildest",
-    `
-
-        House 1: hay stop toll bridge
-          Lumps: 299 aboard (29 dented, 60 streaked), 17 by the road.
-          The door is out in front, in midair.
-          Places that differ: 367 from the neat house.
-
-        House 2: stop hay toll bridge
-          Lumps: 296 aboard (43 dented, 73 streaked), 20 by the road.
-          The door is on the ground floor, of all places.
-          Places that differ: 319 from the neat house, 235 from house 1.
-
-        House 3: hay toll stop bridge
-          Lumps: 299 aboard (32 dented, 57 streaked), 17 by the road.
-          The door is out in front, in midair.
-          Places that differ: 373 from the neat house, 78 from house 1.
-
-            ^^^^H
-          ^^^^^^HH
-          ^^^^^^H
-         ^^^^^^
-        ^^^^^^^^
-        ^^""^^^^^^
-        """"^"^^^^^^
-         "+""""^^^^^^H
-          ##+"""""^^^^^HH
-          ###"##"""^"^^^^^^^^
-           #+##%####+#"""""^"^
-            ";;;;;;;;;;;"""";;;;
-            ;;oooooooo%%""""""""D   DDDDDD""#""""
-            #;;oooo%oo%%"""""""DDDDDDDD ;;#=#=#==""""
-            #;;%%%%%%%%%####"" DDDD*D          =======
-                  #########   DDDD                =====
-                  #       #    DD                  ====
-                  #  -.-  #     D                   =
-                  #       #
-                  #       #
-                  #########
-                  #########
-        House 1
-
-           ^^^^^^^H
-           ^^^^^^HH
-          ^^^^^^^HH
-         ^^^^"^^^
-        ^^^###^^#^^
-        ^^^^^^^^^^"^^
-        ^"""""^^"^^^^HH
-         ""#"""""^^^^^^^^
-         ###++""#""^""^^^^"^
-          ####"#%###""+^""^^^^^
-           o#%#%o#o#oo#%%##"%"""
-           ;o#;;;;;;;;;;;""""""""""""""""""""""""""""
-            ;#;;%%%%%%%%%####""""""  ""         """"""
-              oooo%#########DDDD#                   ===
-                   #       #DDDD                     ==
-                   #  -.-  #DDDD
-                   #       #DD*D
-                   #       #DDDD
-                   #########DDDD
-                   #########DDDD
-        House 2
-
-            ^^^^^
-          ^^^^^^HH
-          ^^^^^^H
-         ^^^^^^
-        ^^^^^^^^
-        ^^^"^^^^^^
-        ^^^^^"^^^^H^
-         ^#"""^^"^^^^H
-          """+""""^"^^^HH
-          "#"++""#""""^^^"^^^
-           ######%#####"#"+^"^
-            "";;;;;;;;;;;""";;;;
-             #;;ooooooo%%""""""DD   DDDD"""#"="==
-            #;;ooooooo%%"""""""DDDD*DDD;;D##=#=""===
-           ;#;%%%%%%%%%%####""DDDDDDD#         ==="===
-                  #########   DDDDD               =;""=
-                  #       #     D                  =;"
-                  #  -.-  #                         ;
-                  #       #
-                  #       #
-                  #########
-                  #########
-        House 3
-
-        The end. To see it again: --seed 1 hay stop toll bridge versus stop hay toll bridge versus hay toll stop bridge
-
-      `,
-  )
-}
-
 test "a search of more than six hazards is refused, and none of its typed line happens"
     with scenarios {
   with_tool(() => {
@@ -603,585 +296,8 @@ test "a search of more than six hazards is refused, and none of its typed line h
   })
 }
 
-test "hail leaves the house shorter, and dented on top" with scenarios {
-  expect_output(
-    "--plain --survey --seed 1 hail",
-    `
-
-        House 1: hail
-          Lumps: 270 aboard (25 dented, 0 streaked), 46 by the road.
-          The door is on the ground floor, of all places.
-          Places that differ: 71 from the neat house.
-
-                 ;;    ;;
-               ;;^^;;  ^H
-              ;^^^^^^; ^^
-            ;;^^^^^^^^;^^
-          ;;^^^^^^^^^^^^^;
-        ;;################;;
-        ###++####++####++###
-        ###++####++####++###;
-        ####################=;;
-        %%%%%%#########DDDD#===;
-        %oooo%#       #DDDD#=  =
-        %oooo%#  -.-  #DDDD#=  =
-        %oooo%#       #DD*D#=  =
-        %oooo%#       #DDDD#====;
-        %%%%%%#########DDDD#= = =
-        %%%%%%#########DDDD#=====
-        House 1
-
-        The end. To see it again: --seed 1 hail
-
-      `,
-  )
-}
-
-test "hail may come again" with scenarios {
-  expect_output(
-    "--plain --survey --seed 1 Hail, then hail",
-    `
-
-        House 1: hail hail
-          Lumps: 226 aboard (25 dented, 0 streaked), 90 by the road.
-          The door is on the ground floor, of all places.
-          Places that differ: 115 from the neat house.
-
-                 ;;    ;;
-               ;;^^;;; ^^
-              ;^^^^^^^ ^^
-            ;;########;##
-          ;;+####++####++;
-        ;;#++####++####++#;;
-        ####################;
-        %%%%%%#########DDDD#=;;
-        %oooo%#       #DDDD#=  ;
-        %oooo%#  -.-  #DDDD#=  =
-        %oooo%#       #DD*D#=  =
-        %oooo%#       #DDDD#====
-        %%%%%%#########DDDD#= = ;
-        %%%%%%#########DDDD#=====
-        House 1
-
-        The end. To see it again: --seed 1 hail hail
-
-      `,
-  )
-}
-
-test "hail is reversed like any other hazard" with scenarios {
-  expect_output(
-    "--plain --survey --seed 1 goose hail versus backwards",
-    `
-
-        House 1: goose hail
-          Lumps: 251 aboard (48 dented, 0 streaked), 65 by the road.
-          The door is on the ground floor, of all places.
-          Places that differ: 113 from the neat house.
-
-        House 2: hail goose
-          Lumps: 249 aboard (48 dented, 0 streaked), 67 by the road.
-          The door is on the ground floor, of all places.
-          Places that differ: 115 from the neat house, 4 from house 1.
-
-               ;;;;    ;;                   ;;    ;;
-               ^^^^;;  ^H                 ;;^^;;  ^H
-              ;^^^^^^; ^^                ;^^^^^^; ^^
-            ;;^^^^^^^^;^^              ;;^^^^^^^^;^^
-          ;;^^^;;^^^^^^^^;           ;;^^^;;^^^^^^^^;
-        ;;;;##;  ;########;;       ;;;;##;  ;########;;
-        #;  ;;   ;;####++###       #;  ;;   ;;####++###
-        ;          ;###++###;      ;          ;###++###;
-        #;;;;    ;;#########=;;    #;;;;    ;;#########=;;
-        %%%%%;;;;######DDDD#===;   %%%%%;;;;######DDDD#===;
-        %oooo%#       #DDDD#=  =   %oooo%#       #DDDD#=  =
-        %oooo%#  -.-  #DDDD#=  =   %oooo%#  -.-  #DDDD#=  =
-        %oooo%#       #DD*D#=  =   %oooo%#       #DD*D#=  =
-        %oooo%#       #DDDD#====;  %oooo%#       #DDDD#====;
-        %%%%%%#########DDDD#= = =  %%%%%%#########DDDD#= = =
-        %%%%%%#########DDDD#=====  %%%%%%#########DDDD#=====
-        House 1                    House 2
-
-        The end. To see it again: --seed 1 goose hail versus hail goose
-
-      `,
-  )
-}
-
-test "mildest and wildest reorder hail" with scenarios {
-  expect_output(
-    "--plain --survey --seed 1 hail toll hay versus mildest versus wildest",
-    `
-
-        House 1: hail toll hay
-          Lumps: 266 aboard (35 dented, 67 streaked), 50 by the road.
-          The door is on the ground floor, of all places.
-          Places that differ: 230 from the neat house.
-
-        House 2: hay hail toll
-          Lumps: 265 aboard (37 dented, 54 streaked), 51 by the road.
-          The door is on the ground floor, of all places.
-          Places that differ: 222 from the neat house, 79 from house 1.
-
-        House 3: toll hail hay
-          Lumps: 268 aboard (34 dented, 68 streaked), 48 by the road.
-          The door is on the ground floor, of all places.
-          Places that differ: 232 from the neat house, 14 from house 1.
-
-                   ;                         ;
-                ;;;^;                     ;;;^;
-                ^^^^^;                    ^^^^^;
-              ;;^^^^^^                  ;;"^^^^^
-             ;^^#^^^^^   ;;            """"^^^^^   ;;
-            ;#######^^;  ^H           """"""""^^;  ^H
-           ;#++####+##^; ^^          ""+""#"""""^; ^^
-          """+####++#^^;^^           ##++####+""^^;^^
-        """""""""+#^^^^^; =;       ";#####%###""^^^^^;
-         """"""""""""""""##;;==    ""##o%%oo%%##"""### =;=
-          #;;o"""""""""""""""""""   #;;ooooooo%%"""""""===
-          #;;oooo%oo"""""""""""""   #;;oooo%oo%%""""""""==;
-          #;;%%%%%%%%%####"""""""   #;;%%%%%%%%%####"""""""
-                #########DDDD#=;          #########DDDD#=;
-                #       #DDDD#=;          #       #DDDD#=;
-                #  -.-  #DDDD#=;          #  -.-  #DDDD#=;
-                #       #DD*D#=;          #       #DD*D#=;
-                #       #DDDD#=           #       #DDDD#=
-                #########DDDD#=           #########DDDD#=
-                #########DDDD#=           #########DDDD#=
-        House 1                    House 2
-
-                   ;
-                 ;;^;
-                ;^^^^;
-              ;;^^^^^^
-            ;;^^#^^^^^   ;;
-           ;^#######^^;  ^H
-           ##++####+##^; ^^
-          """+####++#^^;^^
-        """""""""+#^^^^^;   ;
-         """"""""""""""""##;;;=
-          #;;o"""""""""""""""""""
-          #;;ooooooo"""""""""""""
-         ;#;%%%%%%%%%%####""""""""
-                #########DDDD#=;
-                #       #DDDD#=;
-                #  -.-  #DDDD#=;
-                #       #DD*D#=;
-                #       #DDDD#=
-                #########DDDD#=
-                #########DDDD#=
-        House 3
-
-        The end. To see it again: --seed 1 hail toll hay versus hay hail toll versus toll hail hay
-
-      `,
-  )
-}
-
-test "hail counts toward the five of auto, and the seed chooses as it would without it"
-    with scenarios {
-  expect_output(
-    "--plain --survey --seed 7 hail auto",
-    `
-
-        House 1: hail roundabout toll thumb goose
-          Lumps: 234 aboard (57 dented, 0 streaked), 82 by the road.
-          The door is upstairs.
-          Places that differ: 318 from the neat house.
-
-                     ;
-          ^          ;#
-          ;;         ^#
-         ;#;         #=#
-         ^;;         ;#=
-         ^;           #=
-        ;;#          ##D
-        ;;;+         ;;#=
-         ^#+         D^H
-         +^D;       D=D^^
-         #DDD       D====%^ =;=
-         #^^#;;   DD*####=%##==
-          ;;#;;;  ;DDDDDD##%%##;
-          ;  ;;   D;DDDDDD%o%##;
-              ;     ;D%%%%o%;;==
-              ;   ;;#%D%oooo%^;;=
-              D;;;######%ooo%;;
-               #       #ooo%#%;
-               #  -.-  #%ooo##;
-               #       #%o%%+#;
-               #       #%%##++
-               #########%%#+##
-               ##############^
-        House 1
-
-        The end. To see it again: --seed 7 hail roundabout toll thumb goose
-
-      `,
-  )
-}
-
-test "the seed starts its eight again before it would choose hail" with scenarios {
-  expect_output(
-    "--plain --survey --seed 2 bridge toll stop hay pothole roundabout goose thumb any",
-    `
-
-        House 1: bridge toll stop hay pothole roundabout goose thumb bridge
-          Lumps: 250 aboard (77 dented, 86 streaked), 66 by the road.
-          The door is on top of the house.
-          Places that differ: 348 from the neat house.
-
-              DD
-          ;DDDD*D
-         ^^^DDD#
-         ^^"^D
-        ^^^^;"
-        ^^^^^^;
-        ^^^^^^""D
-         ^^^^^^^D;D
-         "^^^D"^^DDDDD
-          ""^;^"^"^DD""D"""
-           ^;;;^^;#;"""^D"DD"
-          "";;;o^;;^;;"""""         """"""";";";"";
-           ^^;;;;;;D;" ;";""%       "         =;=;
-                 ##;;;;###          "
-                 #       #         ""
-              #^"#  -.-  #o%"     ""
-            ##+^##       #"""%"  ""
-            ;#+#%#       #""%"+;;"
-            ###+%#########""""+;^
-            +##%%;;;;;;;;;%%##+;^
-        House 1
-
-        The end. To see it again: --seed 2 bridge toll stop hay pothole roundabout goose thumb bridge
-
-      `,
-  )
-}
-
-test "the prompt lists hail last, and it may be typed" with scenarios {
-  question = "  What's next?  bridge toll stop hay pothole roundabout goose thumb hail\n"
-    + "  (Enter: the seed chooses one.  auto: it chooses the rest.  home: arrive.)\n"
-  expected = `
-
-      House 1: bridge hail roundabout
-        Lumps: 263 aboard (40 dented, 0 streaked), 53 by the road.
-        The door is upstairs.
-        Places that differ: 271 from the neat house.
-
-            ;
-           ^;
-        ;^^;
-       ^^^;
-       ^^^;;
-      ^^^^^^^
-        ^^^^^^
-           ^^^^^=%===
-             ^^====DD#####
-             #;;;=###DDDDD#%
-            #;;#;;+#D*DDDDD%o%
-          #^#;#+DDDDDDD%%%%o%#
-          ^;;;###DDDDD%D%oooo%#;;
-          ;;;;###########%ooo%#==;
-          ;;;;###       #ooo%#%  =
-          ;^;##D#  -.-  #%ooo#%  =
-          ;^;#+##       #%o%%+%  =
-          ^^;++##       #%%##+##==;
-          ^;#+###########%%#+## = =
-          ;;#################;+;===
-      House 1
-
-      The end. To see it again: --seed 3 bridge hail roundabout
-
-    `
-  with_tool(() => {
-    result = run_command("--plain --survey --seed 3", input: "bridge\nhail\n\nhome\n")
-    expect result.exit_code == 0 and result.stderr == ""
-    expect result.stdout == question.repeat(4) + expected
-  })
-}
-
 test "hail counts toward the six of a search" with scenarios {
   with_tool(() => {
     expect_refused("--survey hail hail hail bridge toll hay goose versus mildest", "mildest")
   })
-}
-
-test "a door far out in front isn't halfway up the wall" with scenarios {
-  expect_output(
-    "--plain --survey --seed 1 hail stop roundabout hail roundabout hail stop",
-    `
-
-        House 1: hail stop roundabout hail roundabout hail stop
-          Lumps: 179 aboard (61 dented, 0 streaked), 137 by the road.
-          The door is out in front, in midair.
-          Places that differ: 319 from the neat house.
-
-                  o;;;
-                  oo#;;
-                   o%#+;;
-                 oooo%##    #  ;;^#;;;;DD;;D;
-               ;%%######DDDD##;#^;DDDDD;D;D;D;*D;
-            ;;;o%%###++   D#^#;DD;         ==;;DDD
-           ;#o#########   ^D#^;               ;DDD#
-          ##+%#       #                        ;;D;
-          ##%%#  -.-  #                         =
-         ;###%#       #
-         ^;##%#       #
-         ;#+###########
-        #;;+###########
-        House 1
-
-        The end. To see it again: --seed 1 hail stop roundabout hail roundabout hail stop
-
-      `,
-  )
-}
-
-test "a door far out in front isn't upstairs" with scenarios {
-  expect_output(
-    "--plain --survey --seed 1 toll stop hail stop stop",
-    `
-
-        House 1: toll stop hail stop stop
-          Lumps: 253 aboard (52 dented, 0 streaked), 63 by the road.
-          The door is out in front, in midair.
-          Places that differ: 344 from the neat house.
-
-                          ;;;;;
-                        ^^^^^
-                      ;;^^^^^;
-                   ;;;^#^^^^
-                ;#######^^^
-               ;#++####+##
-               ##++####++
-            ;####%###+#^^
-           ;##;%oo%%%###
-           #;;ooooooo%%#+#^^#^^;^D^;D^DD^^^;D*;D
-        ;;;ooooooo%%###  ^###^+^^#;D;DD;D^D;;DDDD
-        #;%%%%%%%%%%###  #++###D#^         ==;;;;#
-              #########  ###D#DDDD          DD=;=;;
-              #       #   #DD                  =;=;D
-              #  -.-  #                         ;D
-              #       #
-              #       #
-              #########
-              #########
-        House 1
-
-        The end. To see it again: --seed 1 toll stop hail stop stop
-
-      `,
-  )
-}
-
-test "a door far out in front isn't on top of the house" with scenarios {
-  expect_output(
-    "--plain --survey --seed 1 bridge stop bridge stop stop",
-    `
-
-        House 1: bridge stop bridge stop stop
-          Lumps: 290 aboard (57 dented, 0 streaked), 26 by the road.
-          The door is out in front, in midair.
-          Places that differ: 287 from the neat house.
-
-                ^^H^H^^
-               ^^^HH^^#
-             ^^^^HHH
-            ^^^^^^^
-           ^^^^^;##
-         ^^^^^^^;;;
-         ^^^^^^^^++^;
-          ^^^^^^^^^#
-        #^;^^^^^^#^
-         ;^^;;^^^;^^
-          #;++##;##        #^;#D^#D^;#D=+#;#D*DDD
-        ##;;;;;;;;;       =;^;D+;#;DDD;D;DDD;;;;;;D
-         ##########       ^D;;D;#;^         =======
-         %%%%%%##########;^#;D#;DDD          ;#=====
-         %oooo%#       #   D##                  ===D
-         %oooo%#  -.-  #                        D=DD
-         %oooo%#       #
-         %oooo%#       #
-         %%%%%%#########
-         %%%%%%#########
-        House 1
-
-        The end. To see it again: --seed 1 bridge stop bridge stop stop
-
-      `,
-  )
-}
-
-test "a door with no wall below it is in midair, even within the porch's reach" with scenarios {
-  expect_output(
-    "--plain --survey --seed 2276 auto",
-    `
-
-        House 1: hay goose stop thumb bridge
-          Lumps: 282 aboard (55 dented, 55 streaked), 34 by the road.
-          The door is out in front, in midair.
-          Places that differ: 299 from the neat house.
-
-          H^H^^
-         ^^^^H
-        ^^^^
-        ^^^^
-        ^^^^
-        "^^^^^
-         "^^^^;H
-          "^^;^^^^^
-          ""^^^^^^^^^HHH
-           "^""^;^^^^^^^^^^^
-          """"""""^;""""""       ;;D
-          ^#;  ""   """"""""   ;;DDDDD"D##"""""
-          ;          """"""""DDDD*DDD;D;#=#=#==""""
-          #;;;;    ;;#####"""DDDDD#D         =======
-          %%%%%;;;;###### ^^DDDDD               =====
-          %oooo%#       #  ##"D"                 ====
-          %oooo%#  -.-  #                         =
-          %oooo%#       #
-          %oooo%#       #
-          %%%%%%#########
-          %%%%%%#########
-        House 1
-
-        The end. To see it again: --seed 2276 hay goose stop thumb bridge
-
-      `,
-  )
-}
-
-test "a door that hangs over the cab is in midair, though there's clay just beneath it"
-    with scenarios {
-  expect_output(
-    "--plain --survey --seed 1 hay stop bridge roundabout thumb stop bridge",
-    `
-
-        House 1: hay stop bridge roundabout thumb stop bridge
-          Lumps: 280 aboard (78 dented, 57 streaked), 36 by the road.
-          The door is out in front, in midair.
-          Places that differ: 359 from the neat house.
-
-              ^H
-          ^^"^^%D
-         ^^;";^%
-         ^^";%
-        ^^^;;
-        ^^^;""%
-        ^^^^;%%%D
-         ^^"%%oD%D#
-          #"";;oDD##D"
-          ^"";o;;;%%D"D#"";
-           ^H^;"""";""""""""#
-           #;;;"""";;;;;;;; ;;D;;;;DDDD;DD;DD*;;""""D
-           ^^^^"""##%%%%o%oDDD%%o"D";         =======#
-           ^^^"""#########  #%##"#DD;          =D=====
-           ^^^"""#       #   +#+#                D===="
-           ^^""+##  -.-  #                        #="
-           ^""####       #
-           ^""####       #
-           ^"#############
-           ""+%%%#########
-        House 1
-
-        The end. To see it again: --seed 1 hay stop bridge roundabout thumb stop bridge
-
-      `,
-  )
-}
-
-test "a door above the eaves, or in the thumb's pit, is on top of the house" with scenarios {
-  expect_output(
-    "--plain --survey --seed 1 pothole pothole bridge toll versus roundabout thumb",
-    `
-
-        House 1: pothole pothole bridge toll
-          Lumps: 298 aboard (63 dented, 0 streaked), 18 by the road.
-          The door is on top of the house.
-          Places that differ: 345 from the neat house.
-
-        House 2: roundabout thumb
-          Lumps: 307 aboard (18 dented, 0 streaked), 9 by the road.
-          The door is on top of the house.
-          Places that differ: 283 from the neat house, 348 from house 1.
-
-              D
-              ^
-              D
-              *                             ^         H
-             DDDD^H^                       ^^         ^^
-              DD^^^H%                     ^=^         ^^^
-             DD^^^^^H^                    ^#^         H=H
-             D^^^;;;^^                   ^#^^         ^H=^
-             D^;;^^%;;H                  ###^         H==^
-           DDD^^^^^%%%^                  ###^         ^D==
-           DD^;^^^^#o%;                  #^^           #D=
-          DDD ^^^^#%oo%^                ^#^^          ^DD##
-          DDD;^^###%ooo;        ==      #^^^^         ^^*DD
-           DD ^^^##%ooo        =^^      +^^^^         =%^^^^
-           DD ^^^+#%ooo%      ^==^^     #^^^^;       ;#=%##^^^
-            ^;^^^###ooo%      ##=#^      ###^;       DD##%%###
-             ;^^^+##o%%%     ======^     #^^^#;;   DDDDD%o%##
-             ^^^#;;%%;%%H^H^H^;#;;=;   #^^##+DDDDDDD;%%%o%^===
-        ^^^^#;;;;;;;;;;;;;;;;;;;;;;;;  ^^^####DDDDD%D%oooo%^===
-                  ##############=;     ^^^############%ooo%^====
-                  #       ######=;     ^^^####       #ooo%#%  =
-                  #  -.-  ####+#=;     ^^###D#  -.-  #%ooo##  =
-                  #       #++#+#=;     ^^##+##       #%o%%+#  =
-                  #       ######=      ^^#++##       #%%##++^===
-                  #########+##+#=      ^##+###########%%#+## = =
-                  ;;;;;;;;;;;;;;;      ^###################^^===
-        House 1                        House 2
-
-        The end. To see it again: --seed 1 pothole pothole bridge toll versus roundabout thumb
-
-      `,
-  )
-}
-
-test "two stops leave the door in midair, and two tolls leave it upstairs" with scenarios {
-  expect_output(
-    "--plain --survey --seed 1 stop stop versus toll toll",
-    `
-
-        House 1: stop stop
-          Lumps: 306 aboard (6 dented, 0 streaked), 10 by the road.
-          The door is out in front, in midair.
-          Places that differ: 197 from the neat house.
-
-        House 2: toll toll
-          Lumps: 310 aboard (18 dented, 0 streaked), 6 by the road.
-          The door is upstairs.
-          Places that differ: 360 from the neat house, 377 from house 1.
-
-                                                                ^^
-                                                                ^^   HH
-                                                               ^^^   HH
-                                                            ^^^^^^^^ HH
-                                                            ^^^^^^^^^^H
-                                                          ^^^^^^^^^^^^^^
-                       ^^                                ^^^^^^^^#^^^^^^
-                     ^^^^^^                             ^^^^^^^^##^^^^^^^^
-                    ^^^^^^^^                           ^^^^^#^^^+#^#####^^=
-                ^^^^^^^^^^^^H                          ^^#######+####++###^
-              ^^^^^^^^^^^^^^^                          ##++####+#%###++###=
-            ^^^^^^^^^^^^^^^^                          ^##++####+%%########==
-         ^^^^^^^^^^^^^^^^^^                          ^^#####%###%%#DDD#=##==
-          ################                            ###;%oo%%%%DDDDDD#=;===
-          ###++####++####+D#D+######^#^#^^^=^^#^      #;;ooooooo DDDDD##=;;==
-        ###++####++####++#DDDDDDD#;;;;##;#===^===     #;;oooooooDDD*DDD#==;===
-        #################DDDDD*DD;         =======   ;#;%%%%%%%%DDDDDDD##==
-        %%%%%%#########  DDDDDDDD           ======#         ;########
-        %oooo%#       #   DDD                  ====         ;       #
-        %oooo%#  -.-  #                         =           ;  -.-  #
-        %oooo%#       #                                     ;       #
-        %oooo%#       #                                     ;       #
-        %%%%%%#########                                     ;########
-        %%%%%%#########                                     ;########
-        House 1                                      House 2
-
-        The end. To see it again: --seed 1 stop stop versus toll toll
-
-      `,
-  )
 }
