@@ -12,6 +12,23 @@ fn is_in_order(output: Str, phrases: [Str]) -> Bool {
   true
 }
 
+fn named(route: Str) -> Text { run_command("--plain --seed 9 {route}").stdout }
+
+// What's printed for this input, apart from the prompts.
+fn typed(input: [u8]) -> Text {
+  result = run_command("--plain --seed 9", input: input)
+  expect result.exit_code == 0
+  result.stdout.replace(prompt() + "\n", "")
+}
+
+fn time_of(arguments: Str, has_terminal: Bool) -> Duration {
+  start = Clock.monotonic()
+  expect run_command(arguments, has_terminal: has_terminal).exit_code == 0
+  Clock.monotonic() - start
+}
+
+// One trip
+
 test "hazards come in the order that they're named" with scenarios {
   with_tool(() => {
     result = run_command("--plain --seed 3 hay 'low bridge' stop toll")
@@ -63,37 +80,6 @@ test "the last line repeats a trip that the seed chose" with scenarios {
   })
 }
 
-test "an unknown hazard is refused before the truck sets off" with scenarios {
-  with_tool(() => {
-    result = run_command("bridge moat")
-    expect result.exit_code == 2 and result.stdout == ""
-    expect result.stderr.contains("there's no hazard called moat")
-  })
-}
-
-test "the help names every hazard" with scenarios {
-  with_tool(() => {
-    help = run_command("--help").stdout
-    for hazard in Hazard.all { expect help.contains(hazard.name) }
-  })
-}
-
-test "the help describes hail" with scenarios {
-  with_tool(() => {
-    help = run_command("--help").stdout
-    expect help.contains("a tenth off the top") and help.contains("the seed never chooses it")
-  })
-}
-
-test "the help explains how to compare routes" with scenarios {
-  with_tool(() => {
-    help = run_command("--help").stdout
-    for word in ["versus", "backwards", "mildest", "wildest", "--survey"] {
-      expect help.contains(word)
-    }
-  })
-}
-
 test "frames are in color unless that's turned off" with scenarios {
   with_tool(() => {
     expect run_command("home").stdout.contains("\u{1b}[38;2;")
@@ -101,12 +87,6 @@ test "frames are in color unless that's turned off" with scenarios {
     expect plain.is_ascii() and not plain.contains("\u{1b}")
     expect run_command("NO_COLOR=1 --seed 1 home").stdout == plain
   })
-}
-
-fn time_of(arguments: Str, has_terminal: Bool) -> Duration {
-  start = Clock.monotonic()
-  expect run_command(arguments, has_terminal: has_terminal).exit_code == 0
-  Clock.monotonic() - start
 }
 
 test "it takes its time on a terminal, and not in a pipe" with scenarios {
@@ -118,49 +98,7 @@ test "it takes its time on a terminal, and not in a pipe" with scenarios {
   })
 }
 
-// What's printed for this input, apart from the prompts.
-fn typed(input: [u8]) -> Text {
-  result = run_command("--plain --seed 9", input: input)
-  expect result.exit_code == 0
-  result.stdout.replace(prompt() + "\n", "")
-}
-
-fn named(route: Str) -> Text { run_command("--plain --seed 9 {route}").stdout }
-
-test "typed lines make the same trip as the command line" with scenarios {
-  with_tool(() => {
-    expect typed("toll booth\r\ngoose, hay") == named("toll goose hay")
-    expect typed("\n \nhome\nbridge\n") == named("any any")
-    expect typed("thumb\nauto\n") == named("thumb auto")
-    expect typed("home\n") == named("home")
-  })
-}
-
-test "with no input at all, the seed chooses the trip" with scenarios {
-  with_tool(() => { expect typed("") == named("auto") })
-}
-
-test "a line with a mistake is reported and left out" with scenarios {
-  with_tool(() => {
-    input = concat(["bridge moat\n", [0xff, 0x1b, '\n'], "hay\n"])
-    expect typed(input) == named("hay")
-    errors = run_command("", input: input).stderr
-    expect errors.starts_with("wide-load: there's no hazard called moat\n")
-    expect errors.lines().size == 2 and not errors.contains("\u{1b}")
-  })
-}
-
-test "each line is played before the next is asked for" with scenarios {
-  with_tool(() => {
-    process = start_command("--plain", has_terminal: true)
-    expect becomes_true(10s, () => process.stdout().count("What's next?") == 1)
-    process.type_text("bridge\r")
-    expect becomes_true(20s, () => process.stdout().count("What's next?") == 2)
-    expect process.stdout().contains("quiff") and not process.stdout().contains("The paper.")
-    process.type_text("home\r")
-    expect process.wait_for_exit(1m) == 0
-  })
-}
+// Several routes
 
 fn frames_of(output: Str) -> Str { output.cut_text("  The end.").0 }
 
@@ -178,44 +116,13 @@ test "each trip plays in turn, as it would alone, and then the survey follows" w
   })
 }
 
-test "typed lines make the same trips as the command line" with scenarios {
+test "backwards reverses the route just before it" with scenarios {
   with_tool(() => {
-    expect typed("toll\nversus\nhay") == named("toll versus hay")
-    expect typed("toll versus hay\n\n") == named("toll versus hay any")
-    expect typed("auto versus\nhay home\ngoose\n") == named("auto versus hay")
-    expect typed("home versus home\ngoose\n") == named("home versus home")
-    expect typed("toll versus\n") == named("toll versus auto")
-  })
-}
-
-test "a typed line whose versus is refused doesn't happen" with scenarios {
-  with_tool(() => {
-    input = "versus\nhay versus versus goose\ntoll versus\nversus\nhome\n"
-    expect typed(input) == named("toll versus home")
-    expect run_command("", input: input).stderr
-      == "wide-load: versus needs a route before it\n".repeat(3)
-  })
-}
-
-test "versus brings the house home, and the next truck sets off before the next prompt"
-    with scenarios {
-  with_tool(() => {
-    output = run_command("--plain", input: "hay versus\nhome\n").stdout
-    expect output.count("What's next?") == 2
-    expect is_in_order(output, ["What's next?", "The paper.", "so does the roof.", "What's next?"])
-  })
-}
-
-fn expect_refused(route: Str, word: Str) {
-  result = run_command("--plain --seed 1 {route}")
-  expect result.exit_code == 2 and result.stdout == "" and result.stderr.contains(word)
-}
-
-test "a misplaced versus is refused before the first truck sets off" with scenarios {
-  with_tool(() => {
-    expect_refused("bridge toll versus", "versus")
-    expect_refused("versus bridge", "versus")
-    expect_refused("bridge versus versus toll", "versus")
+    expect named("goose versus hay toll toll versus backwards versus backwards")
+      == named("goose versus hay toll toll versus toll toll hay versus hay toll toll")
+    expect named("home versus backwards") == named("home versus home")
+    expect typed("hay toll versus backwards versus\ngoose\n")
+      == named("hay toll versus toll hay versus goose")
   })
 }
 
@@ -259,20 +166,87 @@ test "a row of pictures fits the terminal, or 78 columns in a pipe" with scenari
   })
 }
 
-fn expect_output(arguments: Str, expected: Str) {
+// Typed lines
+
+test "typed lines make the same trip as the command line" with scenarios {
   with_tool(() => {
-    result = run_command(arguments)
-    expect result.exit_code == 0 and result.stderr == "" and result.stdout == expected
+    expect typed("toll booth\r\ngoose, hay") == named("toll goose hay")
+    expect typed("\n \nhome\nbridge\n") == named("any any")
+    expect typed("thumb\nauto\n") == named("thumb auto")
+    expect typed("home\n") == named("home")
   })
 }
 
-test "backwards reverses the route just before it" with scenarios {
+test "typed lines make the same trips as the command line" with scenarios {
   with_tool(() => {
-    expect named("goose versus hay toll toll versus backwards versus backwards")
-      == named("goose versus hay toll toll versus toll toll hay versus hay toll toll")
-    expect named("home versus backwards") == named("home versus home")
-    expect typed("hay toll versus backwards versus\ngoose\n")
-      == named("hay toll versus toll hay versus goose")
+    expect typed("toll\nversus\nhay") == named("toll versus hay")
+    expect typed("toll versus hay\n\n") == named("toll versus hay any")
+    expect typed("auto versus\nhay home\ngoose\n") == named("auto versus hay")
+    expect typed("home versus home\ngoose\n") == named("home versus home")
+    expect typed("toll versus\n") == named("toll versus auto")
+  })
+}
+
+test "with no input at all, the seed chooses the trip" with scenarios {
+  with_tool(() => { expect typed("") == named("auto") })
+}
+
+test "each line is played before the next is asked for" with scenarios {
+  with_tool(() => {
+    process = start_command("--plain", has_terminal: true)
+    expect becomes_true(10s, () => process.stdout().count("What's next?") == 1)
+    process.type_text("bridge\r")
+    expect becomes_true(20s, () => process.stdout().count("What's next?") == 2)
+    expect process.stdout().contains("quiff") and not process.stdout().contains("The paper.")
+    process.type_text("home\r")
+    expect process.wait_for_exit(1m) == 0
+  })
+}
+
+test "versus brings the house home, and the next truck sets off before the next prompt"
+    with scenarios {
+  with_tool(() => {
+    output = run_command("--plain", input: "hay versus\nhome\n").stdout
+    expect output.count("What's next?") == 2
+    expect is_in_order(output, ["What's next?", "The paper.", "so does the roof.", "What's next?"])
+  })
+}
+
+// Refusals
+
+fn expect_refused(route: Str, word: Str) {
+  result = run_command("--plain --seed 1 {route}")
+  expect result.exit_code == 2 and result.stdout == "" and result.stderr.contains(word)
+}
+
+test "an unknown hazard is refused before the truck sets off" with scenarios {
+  with_tool(() => expect_refused("bridge moat", "there's no hazard called moat"))
+}
+
+test "a line with a mistake is reported and left out" with scenarios {
+  with_tool(() => {
+    input = concat(["bridge moat\n", [0xff, 0x1b, '\n'], "hay\n"])
+    expect typed(input) == named("hay")
+    errors = run_command("", input: input).stderr
+    expect errors.starts_with("wide-load: there's no hazard called moat\n")
+    expect errors.lines().size == 2 and not errors.contains("\u{1b}")
+  })
+}
+
+test "a misplaced versus is refused before the first truck sets off" with scenarios {
+  with_tool(() => {
+    expect_refused("bridge toll versus", "versus")
+    expect_refused("versus bridge", "versus")
+    expect_refused("bridge versus versus toll", "versus")
+  })
+}
+
+test "a typed line whose versus is refused doesn't happen" with scenarios {
+  with_tool(() => {
+    input = "versus\nhay versus versus goose\ntoll versus\nversus\nhome\n"
+    expect typed(input) == named("toll versus home")
+    expect run_command("", input: input).stderr
+      == "wide-load: versus needs a route before it\n".repeat(3)
   })
 }
 
@@ -299,5 +273,30 @@ test "a search of more than six hazards is refused, and none of its typed line h
 test "hail counts toward the six of a search" with scenarios {
   with_tool(() => {
     expect_refused("--survey hail hail hail bridge toll hay goose versus mildest", "mildest")
+  })
+}
+
+// The help
+
+test "the help names every hazard" with scenarios {
+  with_tool(() => {
+    help = run_command("--help").stdout
+    for hazard in Hazard.all { expect help.contains(hazard.name) }
+  })
+}
+
+test "the help describes hail" with scenarios {
+  with_tool(() => {
+    help = run_command("--help").stdout
+    expect help.contains("a tenth off the top") and help.contains("the seed never chooses it")
+  })
+}
+
+test "the help explains how to compare routes" with scenarios {
+  with_tool(() => {
+    help = run_command("--help").stdout
+    for word in ["versus", "backwards", "mildest", "wildest", "--survey"] {
+      expect help.contains(word)
+    }
   })
 }
