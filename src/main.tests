@@ -61,13 +61,14 @@ test "what's printed is each frame of the trip, in order" (seed: u16, route: [Ha
 
 fn digest(output: Str) -> Text { codec.hex(sha256.sha256(output)[..8]) }
 
-// The digests were taken before there was a survey, or hail, which is now last in the prompt.
+// Viewers keep their seeds, so the frames behind these digests mustn't change. The second digest
+// covers the prompts too.
 test "a single trip prints exactly as it always has" with scenarios {
   with_tool(() => {
     in_color = run_command("--seed 4 bridge toll stop hay pothole roundabout goose thumb")
     expect digest(in_color.stdout) == "33b62f4e11c89fe1"
     prompted = run_command("--plain --seed 4", input: "goose\nmoat\n\nauto\n")
-    expect digest(prompted.stdout.replace(" thumb hail\n", " thumb\n")) == "7c9ee1a37e93798a"
+    expect digest(prompted.stdout) == "79856859c02b8296"
   })
 }
 
