@@ -39,6 +39,14 @@ test "mildest and wildest reorder the route before them" with scenarios {
   )
 }
 
+test "a tie for wildest goes to the first alphabetically" with scenarios {
+  expect_survey("wildest-tie.txt", "--seed 1 toll hay versus wildest")
+}
+
+test "the mildest order of home is home" with scenarios {
+  expect_survey("home-mildest.txt", "--seed 1 home versus mildest")
+}
+
 // Hail
 
 test "hail leaves the house shorter, and dented on top" with scenarios {
@@ -103,6 +111,17 @@ test "two stops leave the door in midair, and two tolls leave it upstairs" with 
   expect_survey("door-midair-or-upstairs.txt", "--seed 1 stop stop versus toll toll")
 }
 
+test "a roundabout may leave the door around the back, or halfway up the wall" with scenarios {
+  expect_survey(
+    "door-around-back-or-halfway-up.txt",
+    "--seed 1 roundabout roundabout versus bridge pothole roundabout",
+  )
+}
+
+test "a door may hang out at the back, in midair" with scenarios {
+  expect_survey("door-out-at-back.txt", "--seed 1 goose hay roundabout bridge")
+}
+
 // Typed routes
 
 const prompt = """
@@ -121,6 +140,14 @@ fn expect_typed_survey(name: Str, arguments: Str, input: Str, prompts: Size) {
 
 test "the prompt lists hail last, and it may be typed" with scenarios {
   expect_typed_survey("typed-hail.txt", "--seed 3", input: "bridge\nhail\n\nhome\n", prompts: 4)
+}
+
+test "a negative seed chooses the whole trip, if nothing is typed" with scenarios {
+  expect_typed_survey("typed-nothing.txt", "--seed -3", input: "", prompts: 1)
+}
+
+test "the seed chooses the last trip, if the input ends after versus" with scenarios {
+  expect_typed_survey("typed-versus-last.txt", "--seed 5", input: "Hard-stop versus\n", prompts: 2)
 }
 
 test "a typed run ends with a line whose last step is a reordering" with scenarios {

@@ -224,6 +224,13 @@ test "an unknown hazard is refused before the truck sets off" with scenarios {
   with_tool(() => expect_refused("bridge moat", "there's no hazard called moat"))
 }
 
+test "half of a title is refused, and so is a hazard after the end of the trip" with scenarios {
+  with_tool(() => {
+    expect_refused("--survey bridge cart", "cart")
+    expect_refused("--survey auto goose", "goose")
+  })
+}
+
 test "a line with a mistake is reported and left out" with scenarios {
   with_tool(() => {
     input = concat(["bridge moat\n", [0xff, 0x1b, '\n'], "hay\n"])
