@@ -49,7 +49,7 @@ pub fn whereabouts(clay: Clay) -> Str {
   column = clay.spots().filter(spot => spot.x == step.x and not is_door(clay, spot))
   is_covered = column.any(spot => spot.y > step.y)
   is_supported = column.any(spot => spot.y < step.y)
-  is_above_ground_floor = step.y >= 7
+  is_above_ground_floor = step.y >= plan.upstairs
 
   // Clay that stops short of the ground isn't a wall, and beyond the porch it isn't an upper floor.
   overhangs = clay.at(Spot { x: step.x, y: 0 }) is none

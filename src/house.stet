@@ -61,18 +61,21 @@ fn bevel_at(clay: Clay, spot: Spot) -> F64 {
   }
 }
 
-// How far forward a row of the house is drawn. Only whole rows above the bedroom move, and never
+// The highest row that a wobble leaves still. It's upstairs, but it rests on the bedroom's ceiling.
+const hinge = plan.upstairs
+
+// How far forward a row of the house is drawn. Only whole rows above the hinge move, and never
 // off the back of the stage, so that a wobble hides no lump.
 fn lean(clay: Clay, sway: F64, y: Int) -> Int {
   claim -3 <= result <= 3
-  claim y > 7 or result == 0
+  claim y > plan.upstairs or result == 0
   claim every x: Int {
     if clay.at(Spot { x, y }) is not none { x + result >= 0 }
   }
 
-  if y <= 7 { return 0 }
+  if y <= hinge { return 0 }
   room = [0, 1, 2].find_where(x => clay.at(Spot { x, y }) is not none) else 3
-  (sway * F64(y - 7) / 10.0).round().to_int_clamped(-room, 3)
+  (sway * F64(y - hinge) / 10.0).round().to_int_clamped(-room, 3)
 }
 
 spec fn spares_bed(before: Canvas, after: Canvas, right: Int, up: Int) -> Bool {

@@ -57,17 +57,33 @@ pub const cab_back = 43
 pub const cab_front = 57
 pub const cab_height = 8
 
-// The corner of the bed that's lowest and furthest back.
+// The corner of the bed that's lowest and furthest back. The landmarks below follow from the bed,
+// which has to match the gap in the drawing.
 pub const bed = Spot { x: 24, y: 2 }
+const bed_width = 7
+const bed_height = 4
+
+// The bedroom's walls are one lump thick. As with the cab, its back is its first column, and its
+// front is the first column beyond it.
+pub const bedroom_back = bed.x - 1
+pub const bedroom_front = bed.x + bed_width + 1
+
+// The first row above the bedroom's ceiling. Anything lower is the ground floor.
+pub const upstairs = bed.y + bed_height + 1
 
 // A lump of the bedroom's floor, which never moves. The house is whatever is joined to it.
-pub const footing = Spot { x: 27, y: 0 }
+pub const footing = Spot { x: bed.x + bed_width / 2, y: 0 }
 
 pub fn Spot.is_on_stage(self) -> Bool { 0 <= @x < width and 0 <= @y < height }
-pub fn Spot.is_in_bed(self) -> Bool { bed.x <= @x < bed.x + 7 and bed.y <= @y < bed.y + 4 }
+
+pub fn Spot.is_in_bed(self) -> Bool {
+  bed.x <= @x < bed.x + bed_width and bed.y <= @y < bed.y + bed_height
+}
 
 // The bed, and the floor, walls and ceiling around it.
-pub fn Spot.is_in_bedroom(self) -> Bool { 23 <= @x <= 31 and 0 <= @y <= 6 }
+pub fn Spot.is_in_bedroom(self) -> Bool {
+  bedroom_back <= @x < bedroom_front and 0 <= @y < upstairs
+}
 
 // The last test is the slope of the windshield.
 pub fn Spot.is_in_cab(self) -> Bool {

@@ -54,7 +54,7 @@ fn thickness(clay: Clay, spot: Spot) -> Int {
 // Where the hole would be cleanest, with clay all around it. The goose stays above the bedroom.
 fn target(clay: Clay) -> Spot {
   body = outline(Spot { x: 0, y: 0 })
-  plan.stage.filter(corner => corner.y >= 7).max_by(corner => {
+  plan.stage.filter(corner => corner.y >= plan.upstairs).max_by(corner => {
     body.sum(offset => thickness(clay, corner.moved(offset.x, offset.y)))
   }) else panic("the stage isn't empty")
 }

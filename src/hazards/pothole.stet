@@ -24,7 +24,7 @@ fn toss_door(edit scene: Scene) {
 fn slump(edit scene: Scene) {
   layer =
     pick(scene.clay, spot => 8 <= spot.y <= 10 and spot.x < 40 and not is_door(scene.clay, spot))
-  scene.pour(layer, spot => blob(Spot { x: 27, y: 0 }, 2.2, 1.0, spot) + barred(spot.y >= 8))
+  scene.pour(layer, spot => blob(plan.footing, 2.2, 1.0, spot) + barred(spot.y >= 8))
   scene.shove(pick(scene.clay, spot => spot.y > 10 and spot.x < 40), spot => spot.moved(0, -3))
 }
 

@@ -20,7 +20,7 @@ fn signpost(x: Int) -> List<Prop> {
   [:block(x + 4, road_level + 4, (1, 11), :steel), :sprite(x, road_level + 15, road_sign)]
 }
 
-const hub = Spot { x: 27, y: 2 }
+const hub = Spot { x: plan.footing.x, y: plan.bed.y }
 const rings = 11
 
 // Moves the clay in each ring around the bed some of the way along it, from the front over the top.

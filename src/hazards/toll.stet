@@ -2,7 +2,7 @@
 import math { pi }
 import ../knead { barred, blob, noun_for, pick }
 import ../paints { Prop }
-import ../plan { Spot }
+import ../plan { Spot, bedroom_back, bedroom_front, upstairs }
 import ../scene { Beat, Scene }
 import ../scenery { road_level }
 
@@ -22,10 +22,7 @@ const booth = `
   ssssss
   `
 
-// The booths only reach the ground floor.
-const booth_height = 7
-
-// `back` and `front` are the inner edges of the lane.
+// `back` and `front` are the inner edges of the lane. The booths only reach the ground floor.
 fn booths(back: Int, front: Int) -> List<Prop> {
   [back - 6, front].flat_map(x => {
     parts: List<Prop> = [:sprite(x, road_level, booth), :sign(x + 1, road_level + 4, "TOLL")]
@@ -37,7 +34,7 @@ fn booths(back: Int, front: Int) -> List<Prop> {
 fn send_upstairs(edit scene: Scene, lumps: [Spot], middle: Int) {
   radius = 5.0
   rise = F64(lumps.size) / (pi / 2.0 * radius)
-  scene.shove(pick(scene.clay, spot => spot.y >= booth_height), spot => {
+  scene.shove(pick(scene.clay, spot => spot.y >= upstairs), spot => {
     across = F64(spot.x - middle) / (radius + 1.0)
     spot.moved(
       0,
@@ -46,15 +43,12 @@ fn send_upstairs(edit scene: Scene, lumps: [Spot], middle: Int) {
   })
 
   scene.pour(lumps, spot => {
-    blob(Spot { x: middle, y: booth_height }, radius, rise + 1.0, spot)
-      + barred(spot.y < booth_height)
+    blob(Spot { x: middle, y: upstairs }, radius, rise + 1.0, spot) + barred(spot.y < upstairs)
   })
 }
 
 // Half is enough.
-fn is_mostly_up(lumps: [Spot]) -> Bool {
-  lumps.count(spot => spot.y >= booth_height) * 2 >= lumps.size
-}
+fn is_mostly_up(lumps: [Spot]) -> Bool { lumps.count(spot => spot.y >= upstairs) * 2 >= lumps.size }
 
 fn news_of(scene: Scene, victim: Str) -> Text {
   moves = scene.moves()
@@ -63,7 +57,7 @@ fn news_of(scene: Scene, victim: Str) -> Text {
     return if has_shed { "It was mostly the mirrors." } else { "It was only the mirrors." }
   }
 
-  if not moves.any(move => move.noun == victim and move.from.y < booth_height <= move.to.y) {
+  if not moves.any(move => move.noun == victim and move.from.y < upstairs <= move.to.y) {
     return "The house scrapes through."
   }
 
@@ -83,15 +77,15 @@ pub fn play(edit scene: Scene) {
     drive: 25,
   })
 
-  jutting = pick(scene.clay, spot => spot.y < booth_height and 39 <= spot.x < plan.cab_back)
+  jutting = pick(scene.clay, spot => spot.y < upstairs and 39 <= spot.x < plan.cab_back)
   scene.pour(jutting, spot => {
-    blob(Spot { x: 37, y: 4 }, 1.0, 2.5, spot) + barred(spot.x >= 39 and spot.y < booth_height)
+    blob(Spot { x: 37, y: 4 }, 1.0, 2.5, spot) + barred(spot.x >= 39 and spot.y < upstairs)
   })
 
-  back_rooms = pick(scene.clay, spot => spot.y < booth_height and spot.x < plan.bed.x)
-  front_rooms = pick(scene.clay, spot => spot.y < booth_height and plan.bed.x < spot.x < 39)
-  back = back_rooms.map(spot => spot.x).min() else 23
-  scene.bruise(spot => spot.y < booth_height and (spot.x <= back or spot.x == 38))
+  back_rooms = pick(scene.clay, spot => spot.y < upstairs and spot.x < bedroom_back)
+  front_rooms = pick(scene.clay, spot => spot.y < upstairs and bedroom_front <= spot.x < 39)
+  back = back_rooms.map(spot => spot.x).min() else bedroom_back
+  scene.bruise(spot => spot.y < upstairs and (spot.x <= back or spot.x == 38))
   scene.show(Beat {
     caption: "Eeeeeeerk.",
     pause: 1300ms,
@@ -112,11 +106,11 @@ pub fn play(edit scene: Scene) {
   takes_back = back_rooms.size >= 14
   squeezed = if takes_back { back_rooms } else { front_rooms }
   victim = noun_for(scene.clay, squeezed)
-  send_upstairs(edit scene, squeezed, if takes_back { 23 } else { 32 })
+  send_upstairs(edit scene, squeezed, if takes_back { bedroom_back } else { bedroom_front })
   scene.show(Beat {
     caption: "Ploop.",
     pause: 1600ms,
-    props: if takes_back { booths(23, 39) } else { booths(back, 32) },
+    props: if takes_back { booths(bedroom_back, 39) } else { booths(back, bedroom_front) },
     drive: 26,
   })
 

@@ -7,6 +7,6 @@ test "what was mostly upstairs is 'more', even if so much comes off that it woul
 
   var scene = Scene.new(clay)
   for spot in chimney[3..] { scene.shed(spot) }
-  scene.shove([Spot { x: 16, y: 0 }], spot => spot.moved(0, booth_height))
+  scene.shove([Spot { x: 16, y: 0 }], spot => spot.moved(0, upstairs))
   expect news_of(scene, "chimney") == "More of the chimney is now upstairs."
 }
