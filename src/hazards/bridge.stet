@@ -39,6 +39,11 @@ fn clearance_for(clay: Clay) -> Int {
 // Fewer lumps than this wouldn't be taken for a quiff.
 const smallest_quiff = 10
 
+// Where the bridge's edge is halfway along the house, and then at the back of it. Each time, all
+// that it has scraped is pushed behind that column.
+const ploughed_to = 29
+const smeared_to = 18
+
 pub fn play(edit scene: Scene) {
   clearance = clearance_for(scene.clay)
   top = pick(scene.clay, spot => spot.y >= clearance)
@@ -58,21 +63,25 @@ pub fn play(edit scene: Scene) {
     return
   }
 
-  ploughed = top.filter(spot => spot.x >= 29)
+  ploughed = top.filter(spot => spot.x >= ploughed_to)
   scene.pour(ploughed, spot => {
     blob(Spot { x: 28, y: clearance + 2 }, 1.0, 1.0, spot)
-      + barred(spot.x >= 29 or spot.y < clearance)
+      + barred(spot.x >= ploughed_to or spot.y < clearance)
   })
 
-  scene.show(under(29, clearance, Beat { caption: "Thup.", pause: 900ms, drive: 11 }))
+  scene.show(under(ploughed_to, clearance, Beat { caption: "Thup.", pause: 900ms, drive: 11 }))
 
-  smear = [(17, clearance + 1, 3.0), (10, clearance + 2, 2.6), (1, clearance + 2, 1.0)]
+  smear = [(smeared_to - 1, clearance + 1, 3.0), (10, clearance + 2, 2.6), (1, clearance + 2, 1.0)]
   scene.pour(pick(scene.clay, spot => spot.y >= clearance), spot => {
-    stroke(smear, spot) + barred(spot.x >= 18 or spot.y < clearance)
+    stroke(smear, spot) + barred(spot.x >= smeared_to or spot.y < clearance)
   })
 
-  scene.bruise(spot => spot.y == clearance - 1 and spot.x >= 18)
-  scene.show(under(18, clearance, Beat { caption: "Thuuuuuuuuuuuuuup.", pause: 1700ms, drive: 19 }))
+  scene.bruise(spot => spot.y == clearance - 1 and spot.x >= smeared_to)
+  scene.show(under(smeared_to, clearance, Beat {
+    caption: "Thuuuuuuuuuuuuuup.",
+    pause: 1700ms,
+    drive: 19,
+  }))
 
   scene.crumble(Spot { x: 0, y: clearance + 2 }, top.size / 12)
   quiff = [

@@ -69,6 +69,12 @@ fn news_of(scene: Scene, victim: Str) -> Text {
   "{if is_mostly_up(lumps) { "The" } else { "Some of the" }} {victim} is now upstairs."
 }
 
+// Where the front booth stands while the house is stuck. The ground floor is pressed in behind it.
+const lane_front = 39
+
+// With fewer lumps than this behind the bedroom, there's nothing there to squeeze.
+const smallest_back_rooms = 14
+
 pub fn play(edit scene: Scene) {
   scene.show(Beat {
     caption: "A toll booth.\nThe driver picks the lane marked CARS, because it has no line.",
@@ -77,19 +83,20 @@ pub fn play(edit scene: Scene) {
     drive: 25,
   })
 
-  jutting = pick(scene.clay, spot => spot.y < upstairs and 39 <= spot.x < plan.cab_back)
+  jutting = pick(scene.clay, spot => spot.y < upstairs and lane_front <= spot.x < plan.cab_back)
   scene.pour(jutting, spot => {
-    blob(Spot { x: 37, y: 4 }, 1.0, 2.5, spot) + barred(spot.x >= 39 and spot.y < upstairs)
+    blob(Spot { x: lane_front - 2, y: 4 }, 1.0, 2.5, spot)
+      + barred(spot.x >= lane_front and spot.y < upstairs)
   })
 
   back_rooms = pick(scene.clay, spot => spot.y < upstairs and spot.x < bedroom_back)
-  front_rooms = pick(scene.clay, spot => spot.y < upstairs and bedroom_front <= spot.x < 39)
+  front_rooms = pick(scene.clay, spot => spot.y < upstairs and bedroom_front <= spot.x < lane_front)
   back = back_rooms.map(spot => spot.x).min() else bedroom_back
-  scene.bruise(spot => spot.y < upstairs and (spot.x <= back or spot.x == 38))
+  scene.bruise(spot => spot.y < upstairs and (spot.x <= back or spot.x == lane_front - 1))
   scene.show(Beat {
     caption: "Eeeeeeerk.",
     pause: 1300ms,
-    props: booths(back, 39),
+    props: booths(back, lane_front),
     sway: 1.0,
     drive: 1,
   })
@@ -97,20 +104,20 @@ pub fn play(edit scene: Scene) {
   scene.show(Beat {
     caption: "The house is stuck.\nThe driver gives it a little more gas.",
     pause: 2400ms,
-    props: booths(back, 39),
+    props: booths(back, lane_front),
     sway: -1.0,
     drive: 2,
   })
 
   // If an earlier booth has had the back of the house, this one takes the front.
-  takes_back = back_rooms.size >= 14
+  takes_back = back_rooms.size >= smallest_back_rooms
   squeezed = if takes_back { back_rooms } else { front_rooms }
   victim = noun_for(scene.clay, squeezed)
   send_upstairs(edit scene, squeezed, if takes_back { bedroom_back } else { bedroom_front })
   scene.show(Beat {
     caption: "Ploop.",
     pause: 1600ms,
-    props: if takes_back { booths(bedroom_back, 39) } else { booths(back, bedroom_front) },
+    props: if takes_back { booths(bedroom_back, lane_front) } else { booths(back, bedroom_front) },
     drive: 26,
   })
 
