@@ -39,6 +39,17 @@ fn clearance_for(clay: Clay) -> Int {
 // Fewer lumps than this wouldn't be taken for a quiff.
 const smallest_quiff = 10
 
+// `top` is where the lumps in the bridge's way were, before it scraped them.
+fn report(scene: Scene, top: [Spot], victim: Str) -> Text {
+  scraped = Set.of(top.map(spot => scene.start.at(spot)?.id))
+  left = scene.clay.spots().count(spot => scraped.has(scene.clay.at(spot)?.id))
+  if left < smallest_quiff {
+    "There isn't enough left for a quiff."
+  } else {
+    "The {victim} is now a quiff."
+  }
+}
+
 // Where the bridge's edge is halfway along the house, and then at the back of it. Each time, all
 // that it has scraped is pushed behind that column.
 const ploughed_to = 29
@@ -97,16 +108,8 @@ pub fn play(edit scene: Scene) {
   scene.pour(smeared, spot => stroke(quiff, spot))
   scene.show(under(-3, clearance, Beat { caption: "Boing.", pause: 1300ms, sway: 1.5, drive: 8 }))
 
-  scraped = Set.of(top.map(spot => scene.start.at(spot)?.id))
-  left = scene.clay.spots().count(spot => scraped.has(scene.clay.at(spot)?.id))
-  news = if left < smallest_quiff {
-    "There isn't enough left for a quiff."
-  } else {
-    "The {victim} is now a quiff."
-  }
-
   scene.show(under(-11, clearance, Beat {
-    caption: "{news}\nInside, the owner dreams that he is at the barber's.",
+    caption: "{report(scene, top, victim)}\nInside, the owner dreams that he is at the barber's.",
     pause: 3200ms,
     drive: 9,
   }))

@@ -65,6 +65,19 @@ const smallest_likeness = 14
 // Nor would one with clay in fewer spots than this, out of the 23 of its rim.
 const smallest_rim = 15
 
+fn report(scene: Scene, corner: Spot, struck: [Spot], victim: Str) -> Text {
+  hole =
+    outline(corner).filter(spot => scene.start.at(spot) is not none and scene.clay.at(spot) is none)
+  around = rim(corner).count(spot => scene.clay.at(spot) is not none)
+  if struck.is_empty() {
+    "It has missed."
+  } else if hole.size < smallest_likeness or around < smallest_rim {
+    "There is a piece missing from the {victim}."
+  } else {
+    "There is a goose-shaped hole in the {victim}."
+  }
+}
+
 pub fn play(edit scene: Scene) {
   corner = target(scene.clay)
   struck = outline(corner).filter(spot => is_in_the_way(scene.clay, spot))
@@ -94,17 +107,7 @@ pub fn play(edit scene: Scene) {
     drive: 7,
   })
 
-  hole =
-    outline(corner).filter(spot => scene.start.at(spot) is not none and scene.clay.at(spot) is none)
-  around = rim(corner).count(spot => scene.clay.at(spot) is not none)
-  news = if struck.is_empty() {
-    "It has missed."
-  } else if hole.size < smallest_likeness or around < smallest_rim {
-    "There is a piece missing from the {victim}."
-  } else {
-    "There is a goose-shaped hole in the {victim}."
-  }
-
+  news = report(scene, corner, struck, victim)
   scene.show(Beat {
     caption: "{news} The goose is fine.\nInside, the owner feels a draft, and pulls up the quilt.",
     pause: 3400ms,

@@ -29,8 +29,8 @@ fn stones(tops: [Spot], gap: fn(Spot) -> Int) -> List<Prop> {
 fn scatter(spot: Spot) -> Int { spot.x * 2 % 5 }
 
 // A column may have door or bedroom on top, or be built up again by a piece that came loose.
-fn report(before: Clay, now: Clay) -> Str {
-  (earlier, later) = (skyline(before), skyline(now))
+fn report(scene: Scene) -> Text {
+  (earlier, later) = (skyline(scene.start), skyline(scene.clay))
   if later.all(top => earlier.any(was => was.x == top.x and was.y > top.y)) {
     "The house is a little shorter all over."
   } else if earlier.any(was => not later.any(top => top.x == was.x and top.y >= was.y)) {
@@ -77,7 +77,7 @@ pub fn play(edit scene: Scene) {
   })
 
   scene.show(Beat {
-    caption: "{report(scene.start, scene.clay)}\nInside, the owner dreams of a short round of applause.",
+    caption: "{report(scene)}\nInside, the owner dreams of a short round of applause.",
     pause: 3400ms,
     behind: cloud(-19),
     drive: 11,

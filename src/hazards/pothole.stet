@@ -28,6 +28,14 @@ fn slump(edit scene: Scene) {
   scene.shove(pick(scene.clay, spot => spot.y > 10 and spot.x < 40), spot => spot.moved(0, -3))
 }
 
+fn report(scene: Scene) -> Text {
+  if scene.moves().is_empty() {
+    "It all comes down again, much as it went up."
+  } else {
+    "It all comes down again, though not in the same order."
+  }
+}
+
 pub fn play(edit scene: Scene) {
   scene.show(Beat {
     caption: "A pothole.\nThe driver steers carefully, so as to get it with every wheel.",
@@ -53,14 +61,8 @@ pub fn play(edit scene: Scene) {
   scene.bruise(spot => spot.y == 0)
   scene.crumble(Spot { x: 6, y: 0 }, 5)
   scene.show(Beat { caption: "Flump.", pause: 1500ms, behind: hole(4), sway: 2.0, drive: 9 })
-  order = if scene.moves().is_empty() {
-    "much as it went up"
-  } else {
-    "though not in the same order"
-  }
-
   scene.show(Beat {
-    caption: "It all comes down again, {order}.\nInside, the owner finds the cool side of the pillow.",
+    caption: "{report(scene)}\nInside, the owner finds the cool side of the pillow.",
     pause: 3400ms,
     behind: hole(-5),
     drive: 11,

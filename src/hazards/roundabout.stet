@@ -49,6 +49,16 @@ fn wring(edit scene: Scene, reach: F64) {
 // A house that has changed in fewer places than this doesn't look stirred.
 const smallest_stir = 20
 
+fn report(scene: Scene) -> Text {
+  if scene.moves().is_empty() {
+    "Only the truck has gone around."
+  } else if house.differences(scene.start, scene.clay) < smallest_stir {
+    "Not much has gone around but the truck."
+  } else {
+    "Everything has gone around but the bed."
+  }
+}
+
 pub fn play(edit scene: Scene) {
   scene.show(Beat {
     caption: "A roundabout.\nThe driver wants the second exit.",
@@ -79,16 +89,8 @@ pub fn play(edit scene: Scene) {
   wring(edit scene, 1.6)
   scene.crumble(Spot { x: 4, y: 16 }, 4)
   scene.show(Beat { pause: 1700ms, behind: signpost(3), sway: -2.0, drive: 9 })
-  news = if scene.moves().is_empty() {
-    "Only the truck has gone around."
-  } else if house.differences(scene.start, scene.clay) < smallest_stir {
-    "Not much has gone around but the truck."
-  } else {
-    "Everything has gone around but the bed."
-  }
-
   scene.show(Beat {
-    caption: "{news}\nInside, the owner dreams of being stirred into tea.",
+    caption: "{report(scene)}\nInside, the owner dreams of being stirred into tea.",
     pause: 3400ms,
     behind: signpost(-6),
     drive: 11,

@@ -18,6 +18,14 @@ fn duck_at(x: Int) -> List<Prop> { [:sprite(x, road_level + 1, duck)] }
 // How many lumps the truck's speed can throw.
 const thrown_lumps = 46
 
+fn report(scene: Scene, victim: Str) -> Text {
+  if scene.moves().any(move => move.noun == victim and move.to.x > move.from.x) {
+    "The {victim} does not."
+  } else {
+    "So, for once, does the {victim}."
+  }
+}
+
 pub fn play(edit scene: Scene) {
   scene.show(Beat {
     caption: "Open road. The driver makes up some time.",
@@ -47,14 +55,8 @@ pub fn play(edit scene: Scene) {
   scene.pour(flying, spot => stroke(stretch, spot))
   scene.bruise(spot => spot.y == plan.cab_height and plan.cab_back <= spot.x < 47)
   scene.settle()
-  news = if scene.moves().any(move => move.noun == victim and move.to.x > move.from.x) {
-    "The {victim} does not."
-  } else {
-    "So, for once, does the {victim}."
-  }
-
   scene.show(Beat {
-    caption: "The truck stops.\n{news}",
+    caption: "The truck stops.\n{report(scene, victim)}",
     pause: 2200ms,
     props: duck_at(64),
     sway: 1.0,

@@ -1,5 +1,6 @@
 // A toll booth squeezes one end of the ground floor, which has nowhere to go but upstairs.
 import math { pi }
+import ../clay { Clay }
 import ../knead { barred, blob, noun_for, pick }
 import ../paints { Prop }
 import ../plan { Spot, bedroom_back, bedroom_front, upstairs }
@@ -47,10 +48,15 @@ fn send_upstairs(edit scene: Scene, lumps: [Spot], middle: Int) {
   })
 }
 
+// Where all of a part's lumps aboard are. Those of "wall" include the bedroom's.
+fn lumps_called(clay: Clay, noun: Str) -> List<Spot> {
+  clay.spots().filter(spot => clay.at(spot)?.part.noun == noun)
+}
+
 // Half is enough.
 fn is_mostly_up(lumps: [Spot]) -> Bool { lumps.count(spot => spot.y >= upstairs) * 2 >= lumps.size }
 
-fn news_of(scene: Scene, victim: Str) -> Text {
+fn report(scene: Scene, victim: Str) -> Text {
   moves = scene.moves()
   if moves.is_empty() {
     has_shed = scene.clay.roadside.size > scene.start.roadside.size
@@ -61,12 +67,16 @@ fn news_of(scene: Scene, victim: Str) -> Text {
     return "The house scrapes through."
   }
 
-  // Unlike `pick`, this counts the bedroom's walls.
-  before = scene.start.spots().filter(spot => scene.start.at(spot)?.part.noun == victim)
-  if is_mostly_up(before) { return "More of the {victim} is now upstairs." }
-
-  lumps = pick(scene.clay, spot => scene.clay.at(spot)?.part.noun == victim)
-  "{if is_mostly_up(lumps) { "The" } else { "Some of the" }} {victim} is now upstairs."
+  // The bedroom's walls count toward "More of the", but not in choosing "The" or "Some of the".
+  before_with_bedroom = lumps_called(scene.start, victim)
+  after_without_bedroom = lumps_called(scene.clay, victim).filter(spot => not spot.is_in_bedroom())
+  if is_mostly_up(before_with_bedroom) {
+    "More of the {victim} is now upstairs."
+  } else if is_mostly_up(after_without_bedroom) {
+    "The {victim} is now upstairs."
+  } else {
+    "Some of the {victim} is now upstairs."
+  }
 }
 
 // Where the front booth stands while the house is stuck. The ground floor is pressed in behind it.
@@ -124,7 +134,7 @@ pub fn play(edit scene: Scene) {
   scene.crumble(Spot { x: 40, y: 0 }, 3)
   scene.settle()
   scene.show(Beat {
-    caption: "{news_of(scene, victim)} The attendant keeps the change.\nInside, the owner dreams of toothpaste.",
+    caption: "{report(scene, victim)} The attendant keeps the change.\nInside, the owner dreams of toothpaste.",
     pause: 3200ms,
     props: booths(-1, 6),
     sway: 1.2,
