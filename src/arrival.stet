@@ -34,15 +34,24 @@ pub fn doorstep(clay: Clay) -> Spot {
 // A door that's higher than this is too far to step down from.
 const longest_step = 2
 
-pub fn whereabouts(clay: Clay) -> Str {
+// Where a door may end up, and what the arrival and the survey say of it.
+pub table Whereabouts | words: Str {
+  ground_floor        | "on the ground floor, of all places"
+  around_the_back     | "around the back"
+  halfway_up          | "halfway up the wall"
+  upstairs            | "upstairs"
+  on_top              | "on top of the house"
+  midair_in_front     | "out in front, in midair"
+  midair_at_back      | "out at the back, in midair"
+}
+
+pub fn whereabouts(clay: Clay) -> Whereabouts {
   // A door is only halfway up a wall that stands on the ground.
-  claim if result == "halfway up the wall" {
-    clay.at(Spot { x: doorstep(clay).x, y: 0 }) is not none
-  }
+  claim if result == :halfway_up { clay.at(Spot { x: doorstep(clay).x, y: 0 }) is not none }
 
   // One that's out over the cab is never upstairs, or on top of the house.
   claim if plan.cab_back <= doorstep(clay).x < plan.cab_front {
-    result != "upstairs" and result != "on top of the house"
+    result != :upstairs and result != :on_top
   }
 
   step = doorstep(clay)
@@ -56,13 +65,13 @@ pub fn whereabouts(clay: Clay) -> Str {
   is_past_porch = step.x >= house_back + house_width
   is_in_midair = not is_supported or (overhangs and (is_past_porch or not is_above_ground_floor))
   if step.y <= longest_step {
-    if step.x < plan.bed.x { "around the back" } else { "on the ground floor, of all places" }
+    if step.x < plan.bed.x { :around_the_back } else { :ground_floor }
   } else if is_in_midair {
-    if step.x < plan.bed.x { "out at the back, in midair" } else { "out in front, in midair" }
+    if step.x < plan.bed.x { :midair_at_back } else { :midair_in_front }
   } else if is_above_ground_floor {
-    if is_covered { "upstairs" } else { "on top of the house" }
+    if is_covered { :upstairs } else { :on_top }
   } else {
-    "halfway up the wall"
+    :halfway_up
   }
 }
 
@@ -216,7 +225,7 @@ fn fetching_the_paper(clay: Clay) -> List<Cue> {
   [
     Cue { caption: "Thwap. The paper.", pause: 2s, owner: :awake, props: [paper] },
     Cue {
-      caption: "The owner opens his front door.\nIt is {whereabouts(clay)}.",
+      caption: "The owner opens his front door.\nIt is {whereabouts(clay).words}.",
       pause: 3s,
       owner: :outside,
       props: [paper],

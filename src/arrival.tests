@@ -8,17 +8,17 @@ fn arrive(clay: Clay) -> List<Frame> {
 }
 
 test "the caption says where the door has ended up" {
-  expect whereabouts(Clay.new()) == "on the ground floor, of all places"
-  expect whereabouts(after([:pothole])) == "on top of the house"
-  expect whereabouts(after([:roundabout])) == "upstairs"
-  expect whereabouts(after([:stop, :stop])) == "out in front, in midair"
+  expect whereabouts(Clay.new()).words == "on the ground floor, of all places"
+  expect whereabouts(after([:pothole])).words == "on top of the house"
+  expect whereabouts(after([:roundabout])).words == "upstairs"
+  expect whereabouts(after([:stop, :stop])).words == "out in front, in midair"
 }
 
 test "a door that hangs off the back isn't said to be on top of the house" {
   clay = after([:thumb, :pothole, :bridge, :roundabout, :toll])
   step = doorstep(clay)
   expect clay.spots().all(spot => spot.x != step.x or spot.y >= step.y)
-  expect whereabouts(clay).contains("midair")
+  expect whereabouts(clay).words.contains("midair")
 }
 
 // How many lumps of door are joined to this one, by spreading until nothing changes.
@@ -82,7 +82,7 @@ test "the caption is right of a door on a ledge, on each side of every limit" {
   clay.swap(Spot { x: 26, y: 17 }, step.moved(0, -1))
   if each(false, true) { clay.swap(Spot { x: 27, y: 17 }, Spot { x: step.x, y: 0 }) }
   expect doorstep(clay) == step
-  expect_door_is(clay, whereabouts(clay))
+  expect_door_is(clay, whereabouts(clay).words)
 }
 
 test "the doorstep and its caption are right at each stage of a long trip" (seed: Int) {
@@ -91,7 +91,7 @@ test "the doorstep and its caption are right at each stage of a long trip" (seed
   for _ in 0..30 {
     clay = Hazard.all[rng.below(Hazard.all.size)].scene(clay).clay
     expect_good_doorstep(clay)
-    expect_door_is(clay, whereabouts(clay))
+    expect_door_is(clay, whereabouts(clay).words)
   }
 }
 

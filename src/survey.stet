@@ -26,7 +26,7 @@ fn entry(deliveries: [Delivery], at: Int) -> List<Text> {
     "  {label(at)}: {route.spell(hazards)}",
     "    Lumps: {aboard.size} aboard ({dented} dented, {streaked} streaked),"
       + " {clay.roadside.size} by the road.",
-    "    The door is {arrival.whereabouts(clay)}.",
+    "    The door is {arrival.whereabouts(clay).words}.",
     "    Places that differ: {differences}.",
   ]
 }
