@@ -1,6 +1,6 @@
 import random
 import ./hazard { Hazard }
-import ./helpers { Screen, after }
+import ./helpers { Screen, after, joined_count, random_hazard }
 
 fn arrive(clay: Clay) -> List<Frame> {
   var shot = Shot { seed: 1, number: 0, distance: 0, warmth: 0.0 }
@@ -21,27 +21,13 @@ test "a door that hangs off the back isn't said to be on top of the house" {
   expect whereabouts(clay).words.contains("midair")
 }
 
-// How many lumps of door are joined to this one, by spreading until nothing changes.
-fn patch_size(clay: Clay, start: Spot) -> Int {
-  door = clay.spots().filter(spot => is_door(clay, spot))
-  var patch = Set.of([start]), size = 0
-  while patch.size > size {
-    size = patch.size
-    for spot in door {
-      if spot.neighbors().any(next => patch.has(next)) { patch.add(spot) }
-    }
-  }
-
-  size
-}
-
 // It's a crumb of the door only if there's no larger piece to be had.
 fn expect_good_doorstep(clay: Clay) {
   step = doorstep(clay)
-  size = patch_size(clay, step)
+  door = clay.spots().filter(spot => is_door(clay, spot))
+  size = joined_count(door, step)
   expect is_door(clay, step)
-  expect size >= 5
-    or clay.spots().all(spot => not is_door(clay, spot) or patch_size(clay, spot) <= size)
+  expect size >= 5 or door.all(spot => joined_count(door, spot) <= size)
 }
 
 fn expect_door_is(clay: Clay, place: Str) {
@@ -89,7 +75,7 @@ test "the doorstep and its caption are right at each stage of a long trip" (seed
   set_time_limit(120s)
   var rng = random.new(seed), clay = Clay.new()
   for _ in 0..30 {
-    clay = Hazard.all[rng.below(Hazard.all.size)].scene(clay).clay
+    clay = random_hazard(edit rng).scene(clay).clay
     expect_good_doorstep(clay)
     expect_door_is(clay, whereabouts(clay).words)
   }

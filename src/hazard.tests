@@ -1,6 +1,6 @@
 import random
 import ./clay { Lump }
-import ./helpers { after }
+import ./helpers { after, random_hazard }
 import ./house
 import ./knead
 import ./plan { Part, Spot }
@@ -297,8 +297,8 @@ fn height_at(clay: Clay, x: Int) -> Int {
   clay.spots().filter(spot => spot.x == x).map(spot => spot.y + 1).max() else 0
 }
 
-// What the stones do, from the ticket's words. A lump goes if those above it don't yet make a tenth
-// of its column, unless it's door or bedroom.
+// A slow model of the stones. A lump goes if those above it don't yet make a tenth of its column,
+// unless it's door or bedroom. The highest lump that's left in each column is dented.
 fn after_stones(before: Clay) -> Clay {
   var clay = copy before
   lumps = before.spots()
@@ -372,7 +372,7 @@ test "the story is true of any two hazards" {
 test "the story is true until the house is worn down" (seed: Int) {
   set_time_limit(120s)
   var rng = random.new(seed)
-  expect_true_story(List.filled_by(40, _ => Hazard.all[rng.below(Hazard.all.size)]))
+  expect_true_story(List.filled_by(40, _ => random_hazard(edit rng)))
 }
 
 test "the story is true when every other hazard or so is hail" (seed: Int) {
@@ -381,7 +381,7 @@ test "the story is true when every other hazard or so is hail" (seed: Int) {
   expect_true_story(List.filled_by(24, _ => if rng.below(2) == 0 {
     Hazard.hail
   } else {
-    Hazard.all[rng.below(Hazard.all.size)]
+    random_hazard(edit rng)
   }))
 }
 
@@ -391,7 +391,7 @@ test "the first hay cart leaves a streak, however late it comes" (seed: Int) {
   var rng = random.new(seed), clay = Clay.new()
   others = Hazard.all.filter(hazard => hazard != :hay)
   for _ in 0..40 {
-    clay = others[rng.below(others.size)].scene(clay).clay
+    clay = random_hazard(edit rng, others).scene(clay).clay
     expect_hay(clay, Hazard.hay.scene(clay))
   }
 }
@@ -401,7 +401,7 @@ test "a caption with a limit is true at each stage of wearing a house down" (see
   set_time_limit(120s)
   var rng = random.new(seed), clay = Clay.new()
   for _ in 0..12 {
-    clay = Hazard.hail.work(Hazard.all[rng.below(Hazard.all.size)].work(clay))
+    clay = Hazard.hail.work(random_hazard(edit rng).work(clay))
     expect_bridge(clay, Hazard.bridge.scene(clay))
     expect_toll(clay, Hazard.toll.scene(clay))
     expect_roundabout(clay, Hazard.roundabout.scene(clay))

@@ -1,4 +1,5 @@
 // Helpers for several modules' tests.
+import random
 import ./canvas { Canvas, Color }
 import ./clay { Clay }
 import ./hazard { Hazard }
@@ -11,6 +12,23 @@ pub fn after(hazards: [Hazard]) -> Clay {
   var clay = Clay.new()
   for hazard in hazards { clay = hazard.scene(clay).clay }
   clay
+}
+
+pub fn random_hazard(edit rng: random.Rng, among: [Hazard] = Hazard.all) -> Hazard {
+  among[rng.below(among.size)]
+}
+
+// How many of these lumps are joined to the one at `start`, by spreading until nothing changes.
+pub fn joined_count(lumps: [Spot], start: Spot) -> Int {
+  var joined = Set.of([start]), size = 0
+  while joined.size > size {
+    size = joined.size
+    for spot in lumps {
+      if spot.neighbors().any(next => joined.has(next)) { joined.add(spot) }
+    }
+  }
+
+  size
 }
 
 // One character on a terminal.

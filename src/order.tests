@@ -11,7 +11,8 @@ fn orders_of(hazards: [Hazard]) -> List<List<Hazard>> {
   orders
 }
 
-// Drives a neat house through each order in turn, and sorts them as the ticket says.
+// Drives a neat house through each order in turn, and sorts the orders by how many places differ
+// from the neat house, and then alphabetically.
 fn expect_extremes(hazards: [Hazard]) {
   tried = orders_of(hazards).map(order => (house.differences(after(order), Clay.new()), order))
   mildest = tried.sorted_by(((places, order)) => (places, order.map(hazard => hazard.name)))[0].1

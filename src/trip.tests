@@ -1,20 +1,7 @@
 import ./canvas { Color }
-import ./helpers { Screen, after }
+import ./helpers { Screen, after, joined_count }
 
 fn all_lumps(clay: Clay) -> List<Lump> { clay.cells.filter_map(cell => cell) + clay.roadside }
-
-// Counts the lumps that can be reached from the bedroom, by spreading until nothing changes.
-fn joined_count(clay: Clay) -> Int {
-  var joined = Set.of([plan.footing]), size = 0
-  while joined.size > size {
-    size = joined.size
-    for spot in clay.spots() {
-      if spot.neighbors().any(next => joined.has(next)) { joined.add(spot) }
-    }
-  }
-
-  size
-}
 
 // Each lump is still there, once, with every mark that it had.
 fn expect_same_lumps(before: Clay, now: Clay) {
@@ -35,7 +22,9 @@ fn expect_tidy(frame: Frame) {
 }
 
 // The proof that the house stays in one piece starts from this.
-test "the neat house is in one piece" { expect joined_count(Clay.new()) == 316 }
+test "the neat house is in one piece" {
+  expect joined_count(Clay.new().spots(), plan.footing) == 316
+}
 
 // Takes a whole trip, and checks the rules after each hazard and in each frame.
 fn expect_rules_hold(seed: Int, route: [Hazard]) {
@@ -45,7 +34,7 @@ fn expect_rules_hold(seed: Int, route: [Hazard]) {
     frames.append(trip.meet(hazard))
     expect_same_lumps(before, trip.clay)
     expect trip.clay.roadside[..before.roadside.size] == before.roadside
-    expect joined_count(trip.clay) == trip.clay.spots().size
+    expect joined_count(trip.clay.spots(), plan.footing) == trip.clay.spots().size
     expect trip.clay.spots().all(spot => not spot.is_in_cab())
     expect trip.shot.warmth > warmth
 
