@@ -1,15 +1,12 @@
 import random
 import ./clay { Lump }
+import ./hazards/evidence {
+  beat_with, covered, journeys, lumps_where, nouns_where, spots_of, word_before,
+}
 import ./helpers { after, random_hazard }
 import ./house
 import ./knead
-import ./plan { Part, Spot }
-import ./scene { Beat }
-import ./scenery { deck_level }
-
-fn spots_of(clay: Clay, part: Part) -> List<Spot> {
-  clay.spots().filter(spot => clay.at(spot)?.part == part)
-}
+import ./plan { Spot }
 
 test "a low bridge smears the roof into a quiff" {
   roof = spots_of(after([:bridge]), :roof)
@@ -83,53 +80,6 @@ test "a thumb presses the chimney down into a dented hollow" {
   clay = after([:thumb])
   expect every y in 9..plan.height { clay.at(Spot { x: 33, y }) is none }
   expect clay.spots().count(spot => clay.at(spot)?.is_dented == true) >= 12
-}
-
-// The rest is about houses that are already bent. It judges each hazard by where the lumps went.
-
-data Journey { noun: Text, from: Spot, to: Spot }
-
-// Each lump that's still aboard, and is somewhere else now.
-fn journeys(before: Clay, now: Clay) -> List<Journey> {
-  origins = Map.of(before.spots(), spot => (before.at(spot)?.id, spot))
-  now.spots().filter_map(to => {
-    lump = try now.at(to)
-    from = try origins.get(lump.id)
-    if from == to { none } else { Journey { noun: lump.part.noun, from, to } }
-  })
-}
-
-fn lumps_where(clay: Clay, test: fn(Spot) -> Bool) -> List<Lump> {
-  clay.spots().filter(test).filter_map(spot => clay.at(spot))
-}
-
-fn nouns_where(clay: Clay, test: fn(Spot) -> Bool) -> List<Text> {
-  lumps_where(clay, test).map(lump => "{lump.part.noun}")
-}
-
-// The first beat whose caption has these words, and the clay that's shown with it.
-fn beat_with(action: Scene, words: Str) -> (Clay, Beat)? {
-  action.beats.first_where(((_, beat)) => beat.caption.contains(words))
-}
-
-// The word that comes just before these ones in a caption.
-fn word_before(beat: Beat, words: Str) -> Text {
-  beat.caption.cut_text(words).0.words().last() else panic("no word comes first")
-}
-
-// The spots on the stage that a beat's sprites cover.
-fn covered(beat: Beat) -> List<Spot> {
-  var spots = List<Spot>()
-  for prop in beat.props {
-    :sprite(x, y, sprite) = prop else continue
-    for up, row in sprite.lines().reversed() {
-      for right, key in row.bytes {
-        if key != '.' { spots.push(Spot { x: x + right, y: y + up - deck_level }) }
-      }
-    }
-  }
-
-  spots
 }
 
 fn expect_bridge(before: Clay, action: Scene) {
