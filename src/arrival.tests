@@ -1,4 +1,5 @@
 import random
+import ./hailstones
 import ./hazard { Hazard }
 import ./helpers { Screen, after, joined_count, random_hazard }
 
@@ -57,7 +58,7 @@ test "the caption is right of a door on a ledge, on each side of every limit" {
   set_time_limit(120s)
   step = Spot { x: each(10, 41, 42, 58), y: each(2, 3, 6, 7) }
   var clay = Clay.new()
-  for spot in knead.column(clay, step.x) { clay.shed(spot) }
+  for spot in hailstones.column(clay, step.x) { clay.shed(spot) }
 
   // The door becomes a post, and what's left over is scattered along the top of the stage.
   for at, spot in knead.pick(clay, spot => is_door(clay, spot)) {

@@ -1,5 +1,6 @@
 // A hazard is written as a scene: it works the clay, shows a beat, and works the clay some more.
 import ./clay { Clay }
+import ./hailstones
 import ./knead
 import ./paints { Prop }
 import ./plan { Spot }
@@ -55,7 +56,7 @@ pub fn Scene.moves(self) -> List<Move> {
   })
 }
 
-// Each of these is described where it's defined, in knead or clay.
+// Each of these is described where it's defined, in knead, hailstones or clay.
 
 pub fn Scene.pour(edit self, lumps: [Spot], mold: fn(Spot) -> F64) {
   knead.pour(edit @clay, lumps, mold)
@@ -67,7 +68,7 @@ pub fn Scene.shove(edit self, lumps: [Spot], goal: fn(Spot) -> Spot) {
 
 pub fn Scene.crumble(edit self, near: Spot, count: Size) { knead.crumble(edit @clay, near, count) }
 
-pub fn Scene.pelt(edit self) { knead.pelt(edit @clay) }
+pub fn Scene.pelt(edit self) { hailstones.pelt(edit @clay) }
 
 pub fn Scene.bruise(edit self, test: fn(Spot) -> Bool) { knead.bruise(edit @clay, test) }
 

@@ -1,6 +1,6 @@
 // A hailstone falls on each column of the house, all at once, and knocks a little off its top.
 import ../clay { Clay }
-import ../knead
+import ../hailstones
 import ../paints { Prop }
 import ../plan { Spot }
 import ../scene { Beat, Scene }
@@ -17,7 +17,7 @@ fn cloud(x: Int) -> List<Prop> { [:sprite(x, 36, small_cloud)] }
 
 // The highest lump in each column that has any.
 fn skyline(clay: Clay) -> List<Spot> {
-  List.filled_by(plan.width, x => x).filter_map(x => knead.column(clay, x).last())
+  List.filled_by(plan.width, x => x).filter_map(x => hailstones.column(clay, x).last())
 }
 
 // A stone over each of these lumps, as far above it as `gap` says.

@@ -1,4 +1,5 @@
 import ../hazard { expect_told }
+import ../knead
 import ./evidence { beat_with, covered }
 
 // How high the clay reaches in a column, or 0 if there's none.
