@@ -1,6 +1,7 @@
 // A low bridge scrapes off whatever is on top, which springs back as a quiff.
 import ../clay { Clay }
-import ../knead { barred, blob, noun_for, pick, stroke }
+import ../knead { noun_for, pick }
+import ../molds { barred, blob, stroke }
 import ../paints { Prop }
 import ../plan { Spot }
 import ../scene { Beat, Scene }

@@ -1,6 +1,7 @@
 // A pothole throws the house in the air. It lands squat, and the door, which flew highest, lands
 // last.
-import ../knead { barred, blob, is_door, pick }
+import ../knead { is_door, pick }
+import ../molds { barred, blob }
 import ../paints { Prop }
 import ../plan { Spot }
 import ../scene { Beat, Scene }

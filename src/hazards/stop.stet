@@ -1,5 +1,6 @@
 // The truck stops hard for a duck, and the front of the house carries on over the cab.
-import ../knead { is_door, noun_for, pick, stroke }
+import ../knead { is_door, noun_for, pick }
+import ../molds { stroke }
 import ../paints { Prop }
 import ../plan { Spot }
 import ../scene { Beat, Scene }

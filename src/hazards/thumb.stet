@@ -1,6 +1,7 @@
 // A thumb comes out of the sky, and presses on whatever sticks up the most.
 import ../canvas
-import ../knead { barred, blob, noun_for, pick, summit }
+import ../knead { noun_for, pick, summit }
+import ../molds { barred, blob }
 import ../paints { Prop }
 import ../plan { Spot }
 import ../scene { Beat, Scene }

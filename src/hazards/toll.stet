@@ -1,7 +1,8 @@
 // A toll booth squeezes one end of the ground floor, which has nowhere to go but upstairs.
 import math { pi }
 import ../clay { Clay }
-import ../knead { barred, blob, noun_for, pick }
+import ../knead { noun_for, pick }
+import ../molds { barred, blob }
 import ../paints { Prop }
 import ../plan { Spot, bedroom_back, bedroom_front, upstairs }
 import ../scene { Beat, Scene }
