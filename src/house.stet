@@ -157,13 +157,3 @@ pub fn draw_snores(edit picture: Canvas, shot: Shot, right: Int, up: Int) {
     picture.write(x + 7 + puff, y + 4 + 2 * puff, if puff == 0 { "z" } else { "Z" }, rgb(0x302050))
   }
 }
-
-// The places in a heap around x = 0, in the order that they fill up.
-pub fn mound(wide: Int, tall: Int) -> List<Spot> {
-  var places = List<Spot>()
-  for y in 0..tall {
-    for x in -wide / 2..wide - wide / 2 { places.push(Spot { x, y }) }
-  }
-
-  places.sorted_by(place => (2 * place.x + 1).abs() + 2 * place.y)
-}

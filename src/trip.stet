@@ -82,6 +82,16 @@ pub fn Trip.set_off(edit self) -> List<Frame> {
   beats.map(beat => @film(beat))
 }
 
+// The places in a heap around x = 0, in the order that they fill up.
+pub fn mound(wide: Int, tall: Int) -> List<Spot> {
+  var places = List<Spot>()
+  for y in 0..tall {
+    for x in -wide / 2..wide - wide / 2 { places.push(Spot { x, y }) }
+  }
+
+  places.sorted_by(place => (2 * place.x + 1).abs() + 2 * place.y)
+}
+
 // Goes on with the clay as a hazard has left it, and notes where anything came off.
 fn Trip.carry_on(edit self, clay: Clay, hazard: Hazard) {
   proved require clay.comes_from(@clay), clay.is_one_piece()
@@ -92,7 +102,7 @@ fn Trip.carry_on(edit self, clay: Clay, hazard: Hazard) {
 
   // It falls beside the truck, and piles up around whatever is there already.
   taken = Set.of(@falls.map(fall => fall.place))
-  free = house.mound(canvas.width, scenery.road_level)
+  free = mound(canvas.width, scenery.road_level)
     .map(place => place.moved(30 + @shot.distance, 0))
     .filter(place => not taken.has(place))
   for place in free[..fallen] { @falls.push(Fall { hazard, place }) }
@@ -140,7 +150,7 @@ fn Trip.look_back(self) -> Frame {
   for at, lump in @clay.roadside { heaps.get_or_insert(@falls[at].hazard, []).push(lump) }
 
   wide = heap_width(heaps.size)
-  mound = house.mound(wide, canvas.height - 2)
+  places = mound(wide, canvas.height - 2)
   spare = canvas.width - heaps.keys().sum(hazard => room_for(hazard, wide))
   var picture = scenery.backdrop(@shot), position = 0, used = 0
   for hazard, lumps in heaps {
@@ -148,7 +158,7 @@ fn Trip.look_back(self) -> Frame {
     position += 1
     used += room_for(hazard, wide)
     for at, lump in lumps {
-      house.draw_lump(edit picture, @shot, middle + mound[at].x, 2 + mound[at].y, lump)
+      house.draw_lump(edit picture, @shot, middle + places[at].x, 2 + places[at].y, lump)
     }
 
     picture.write(middle - hazard.name.size / 2, 0, hazard.name, canvas.rgb(0xfff6e6))
