@@ -187,18 +187,3 @@ pub fn Clay.streak(edit self, spot: Spot) {
   lump = @at(spot) else return
   @cells[spot.index()] = Lump { ..lump, is_streaked: true }
 }
-
-// The house in letters, with no blank rows above it.
-pub fn Clay.sketch(self) -> Text {
-  var rows = List<Text>()
-  for y in reverse 0..plan.height {
-    var row = ""
-    for x in 0..plan.width {
-      row.push_char(Char(@at(Spot { x, y })?.part.letter else ' '))
-    }
-
-    if not (rows.is_empty() and row.is_blank()) { rows.push(row.trim_end()) }
-  }
-
-  rows.join("\n")
-}

@@ -2,6 +2,7 @@
 import random
 import ./hazards/evidence { beat_with }
 import ./helpers { after, random_hazard }
+import ./plan { Part }
 
 // Each hazard on the route does what it's meant to, and its captions are true.
 pub fn expect_true_story(route: [Hazard]) {
@@ -77,11 +78,14 @@ test "a caption with a limit is true at each stage of wearing a house down" (see
   }
 }
 
+// Which part is at each spot, whatever dents and streaks it has.
+fn parts_of(clay: Clay) -> List<Part?> { clay.cells.map(cell => cell?.part) }
+
 test "any two hazards leave a different house if they come in the other order" {
   first = each(Hazard.all)
   for second in Hazard.all {
     if Int(first) < Int(second) {
-      expect after([first, second]).sketch() != after([second, first]).sketch()
+      expect parts_of(after([first, second])) != parts_of(after([second, first]))
     }
   }
 }
