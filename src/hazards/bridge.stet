@@ -77,7 +77,7 @@ pub fn play(edit scene: Scene) {
 
   ploughed = top.filter(spot => spot.x >= ploughed_to)
   scene.pour(ploughed, spot => {
-    blob(Spot { x: 28, y: clearance + 2 }, 1.0, 1.0, spot)
+    blob(Spot { x: ploughed_to - 1, y: clearance + 2 }, 1.0, 1.0, spot)
       + barred(spot.x >= ploughed_to or spot.y < clearance)
   })
 

@@ -59,7 +59,7 @@ fn streak_width(clay: Clay) -> Int {
 const narrowest_streak = 6
 
 // At this height, the cart brushes the whole of the bedroom's ceiling, which is always there.
-const lowest_row = 4
+const lowest_row = plan.upstairs - 3
 
 pub fn play(edit scene: Scene) {
   // Each cart is loaded to wherever the house is cleanest.
