@@ -103,3 +103,15 @@ test "what was mostly upstairs is 'more', even if so much comes off that it woul
   scene.shove([Spot { x: 16, y: 0 }], spot => spot.moved(0, upstairs))
   expect report(scene, "chimney") == "More of the chimney is now upstairs."
 }
+
+test "it's 'the' wall if half is upstairs after the booth, leaving out the bedroom's" {
+  (were_up, words) = each((5, "The wall"), (4, "Some of the wall"))
+  var clay = Clay.new()
+  upper_wall = pick(clay, spot => spot.y >= 7 and clay.at(spot)?.part.noun == "wall")
+  for spot in upper_wall[were_up..] { clay.shed(spot) }
+
+  // One lump goes up from beside the door. That leaves six downstairs, apart from the bedroom's.
+  var scene = Scene.new(clay)
+  scene.shove([Spot { x: 36, y: 0 }], spot => spot.moved(0, 20))
+  expect report(scene, "wall") == "{words} is now upstairs."
+}
